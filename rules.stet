@@ -1,0 +1,58 @@
+// How a caller describes a sport: as a machine that moves from state to state on each event.
+
+part of scoring_log
+
+// With this many, a byte for each state just fills a 128-bit vector.
+pub const max_states = 16
+
+pub type State = u8 where it < max_states
+
+// For each state, the state that it leads to.
+type StateMap = [State; max_states]
+
+// Allows `event` in the state `from`, and says where it leads.
+pub data Move { from: State, event: u8, to: State }
+
+pub type BadRules = starts_broken | leaves_broken(Move) | conflict(Move, Move)
+
+BadRules is Shown {
+  fn text(self) -> Text {
+    match self {
+      :starts_broken => "the start state is the broken state"
+      :leaves_broken(move) => "event {move.event} leads out of the broken state, to state {move.to}"
+      :conflict(first, second) =>
+        "in state {first.from}, event {first.event} leads to both {first.to} and {second.to}"
+    }
+  }
+}
+
+// A machine of up to sixteen states. A log begins in `start`, and an event that leads to `broken`
+// is impossible.
+pub type Rules { pub readonly start: State, pub readonly broken: State, tables: [StateMap; 256] }
+  claim @start != @broken
+  // A chunk's end state shows whether it broke a rule only because no event leads out of `broken`.
+  claim every event in 0..256 { @tables[event][@broken] == @broken }
+
+// Makes rules from the moves that are allowed. Every other event leads to `broken`.
+pub fn Rules.new(start: State, broken: State, moves: [Move]) -> Rules fails BadRules {
+  if start == broken { fail :starts_broken }
+
+  var tables: [StateMap; 256] = [[broken; max_states]; 256]
+  var is_declared = [[false; max_states]; 256]
+  for move in moves {
+    if move.from == broken and move.to != broken { fail :leaves_broken(move) }
+
+    earlier = tables[move.event][move.from]
+    if is_declared[move.event][move.from] and earlier != move.to {
+      fail :conflict(Move { ..move, to: earlier }, move)
+    }
+
+    tables[move.event][move.from] = move.to
+    is_declared[move.event][move.from] = true
+  }
+
+  Rules { start, broken, tables }
+}
+
+// Returns the state that one event leads to.
+pub fn Rules.next(self, state: State, event: u8) -> State { @tables[event][state] }
