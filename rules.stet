@@ -7,9 +7,6 @@ pub const max_states = 16
 
 pub type State = u8 where it < max_states
 
-// For each state, the state that it leads to.
-type StateMap = [State; max_states]
-
 // Allows `event` in the state `from`, and says where it leads.
 pub data Move { from: State, event: u8, to: State }
 

@@ -2,4 +2,4 @@
 
 pub module
 
-part rules
+part rules, state_maps, summaries

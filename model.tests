@@ -1,0 +1,42 @@
+// A plain reader to compare the package with, and random sports to compare them on. It works from
+// the list of moves, and calls none of the package's functions.
+
+import random
+import ./scoring_log { Move, State }
+
+pub data Sport { start: State, broken: State, moves: List<Move> }
+
+pub fn Sport.next(self, state: State, event: u8) -> State {
+  @moves.first_where(move => move.from == state and move.event == event)?.to else @broken
+}
+
+pub fn Sport.state_after(self, start: State, events: [u8]) -> State {
+  var state = start
+  for event in events { state = @next(state, event) }
+  state
+}
+
+// These include both ends of a byte's range, and both sides of its top bit.
+const alphabet: [u8; 4] = [0, 127, 128, 255]
+
+// Each event shuffles the fifteen unbroken states, so that no run ever forgets where it started,
+// and a dropped or misplaced event shows in the final state. A few moves are then left out.
+pub fn any_sport(edit rng: random.Rng) -> Sport {
+  var states = List<State>.filled_by(16, state => State(state))
+  rng.shuffle(edit states)
+  broken = states.remove(0)
+
+  var moves = List<Move>()
+  for event in alphabet {
+    var targets = copy states
+    rng.shuffle(edit targets)
+    for at, from in states { moves.push(Move { from, event, to: targets[at] }) }
+  }
+
+  for _ in 0..rng.below(3) { _ = moves.remove(rng.below(moves.size)) }
+  Sport { start: states[0], broken, moves }
+}
+
+pub fn any_log(edit rng: random.Rng, size: Size) -> List<u8> {
+  List.filled_by(size, _ => alphabet[rng.below(alphabet.size)])
+}

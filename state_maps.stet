@@ -1,0 +1,42 @@
+// The vector code, which runs events from all sixteen states at once.
+
+part of scoring_log
+
+// For each state, the state that it leads to.
+type StateMap = [State; max_states]
+
+const unchanged: StateMap = [0, 1, 2, 3, 4, 5, 6, 7, 8, 9, 10, 11, 12, 13, 14, 15]
+
+// Each lookup has to wait for the one before it, so a chunk is run as several stripes, side by
+// side. On x86-64, six were faster than two, four or eight.
+const stripe_count = 6
+
+// Returns the map that applies `first` and then `second`. In a `simd fn`, it's one byte shuffle.
+inline fn compose(first: StateMap, second: StateMap) -> StateMap {
+  var both = unchanged
+  for state in 0..max_states {
+    // This is just `second[first[state]]`, since a state is under 16. The test and the mask spell
+    // out what x86's shuffle does with other bytes. Without them the compiler adds a mask of its
+    // own to each shuffle, and a chunk takes 40% longer.
+    both[state] = if first[state] >= 128 { 0 } else { second[first[state] & 15] }
+  }
+
+  both
+}
+
+// Returns the state that `events` lead to from each state. An event picks its table, and one
+// lookup advances every state.
+simd fn run_from_every_state(tables: [StateMap; 256], events: [u8]) -> StateMap {
+  stripe_size = events.size / stripe_count
+  var stripes = [unchanged; stripe_count]
+  for at in 0..stripe_size {
+    for stripe in 0..stripe_count {
+      stripes[stripe] = compose(stripes[stripe], tables[events[stripe * stripe_size + at]])
+    }
+  }
+
+  var ends = unchanged
+  for stripe in 0..stripe_count { ends = compose(ends, stripes[stripe]) }
+  for at in stripe_count * stripe_size..events.size { ends = compose(ends, tables[events[at]]) }
+  ends
+}
