@@ -19,3 +19,59 @@ pub fn Summary.end_from(self, start: State) -> State { @ends[start] }
 pub fn Summary.then(self, later: Summary) -> Summary {
   Summary { ends: compose(@ends, later.ends), size: @size + later.size }
 }
+
+// The first chunk of a log that holds an impossible event. It's number `index` among the chunks,
+// begins `offset` events into the log, and is entered in the state `entry`.
+pub type BadChunk {
+  pub readonly index: Size,
+  pub readonly offset: Size,
+  pub readonly size: Size,
+  pub readonly entry: State,
+}
+
+// Either the final state of a log that breaks no rule, or the chunk to pass to `locate`.
+pub type Joined = possible(State) | impossible_in(BadChunk)
+
+// Joins the summaries of a log's chunks, which have to be in the log's order.
+pub fn Rules.join(self, summaries: [Summary]) -> Joined {
+  var state = @start, offset: Size = 0
+  for index, summary in summaries {
+    end = summary.end_from(state)
+    if end == @broken {
+      return :impossible_in(BadChunk { index, offset, size: summary.size, entry: state })
+    }
+
+    state = end
+    offset += summary.size
+  }
+
+  :possible(state)
+}
+
+// An impossible event, and the state that it came in. `position` is the number of events that come
+// before it in the whole log.
+pub data Violation { position: Size, event: u8, state: State }
+
+// `locate` was given something other than the chunk that was summarized.
+pub data WrongChunk { index: Size }
+
+WrongChunk is Shown {
+  fn text(self) -> Text {
+    "these aren't the events that were summarized as chunk {@index}"
+  }
+}
+
+// Finds the log's earliest impossible event, by a second pass through the one chunk that holds it.
+// Fails if `chunk` has the wrong size, or breaks no rule.
+pub fn Rules.locate(self, bad: BadChunk, chunk: [u8]) -> Violation fails WrongChunk {
+  if chunk.size != bad.size { fail WrongChunk { index: bad.index } }
+
+  var state = bad.entry
+  for at, event in chunk {
+    next = @next(state, event)
+    if next == @broken { return Violation { position: bad.offset + at, event, state } }
+    state = next
+  }
+
+  fail WrongChunk { index: bad.index }
+}

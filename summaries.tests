@@ -50,3 +50,37 @@ test "two summaries make the summary of both chunks, at every cut" (seed: u32) {
     expect rules.summarize(log[..cut]).then(rules.summarize(log[cut..])) == rules.summarize(log)
   }
 }
+
+// A game is opened by '(' and closed by ')', and a goal is only possible in between.
+fn goals_in_play() -> Rules {
+  Rules.new(0, 2, [
+    Move { from: 0, event: '(', to: 1 },
+    Move { from: 1, event: 'G', to: 1 },
+    Move { from: 1, event: ')', to: 0 },
+  ])
+}
+
+fn join_chunks(rules: Rules, chunks: [Str]) -> Joined {
+  rules.join(chunks.map(chunk => rules.summarize(chunk)))
+}
+
+test "a chunk is judged from the state that the chunks before it end in" {
+  rules = goals_in_play()
+  expect join_chunks(rules, []) == :possible(0)
+  expect join_chunks(rules, ["(G", "", "GG", ")("]) == :possible(1)
+  expect join_chunks(rules, ["(G)", "GG"]) is :impossible_in(BadChunk { index: 1, .. })
+}
+
+test "the earliest impossible event is found in its chunk, and placed in the whole log" {
+  rules = goals_in_play()
+  chunks: [Str; 4] = ["(G", "", "G)GG", "))"]
+  :impossible_in(bad) = join_chunks(rules, chunks) else panic("the log is bad")
+  expect bad == BadChunk { index: 2, offset: 2, size: 4, entry: 1 }
+  expect rules.locate(bad, chunks[2]) == Violation { position: 4, event: 'G', state: 0 }
+}
+
+test "a chunk of another size, or with nothing wrong in it, is refused" {
+  rules = goals_in_play()
+  :impossible_in(bad) = join_chunks(rules, ["(", "G)G"]) else panic("the log is bad")
+  expect rules.locate(bad, each("G)GG", "GG)")) fails WrongChunk { index: 1 }
+}
