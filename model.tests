@@ -2,7 +2,7 @@
 // the list of moves, and calls none of the package's functions.
 
 import random
-import ./scoring_log { Move, State }
+import ./scoring_log { Move, State, Verdict, Violation }
 
 pub data Sport { start: State, broken: State, moves: List<Move> }
 
@@ -14,6 +14,17 @@ pub fn Sport.state_after(self, start: State, events: [u8]) -> State {
   var state = start
   for event in events { state = @next(state, event) }
   state
+}
+
+pub fn Sport.read(self, log: [u8]) -> Verdict {
+  var state = @start
+  for position, event in log {
+    next = @next(state, event)
+    if next == @broken { return :impossible(Violation { position, event, state }) }
+    state = next
+  }
+
+  :possible(state)
 }
 
 // These include both ends of a byte's range, and both sides of its top bit.

@@ -1,0 +1,41 @@
+import random
+import ./model { any_log, any_sport }
+
+test "the verdict is the plain reader's, wherever the log is cut" (
+  seed: u32,
+  size: u8,
+  cuts: [u8],
+) {
+  var rng = random.new(seed)
+  sport = any_sport(edit rng)
+  log = any_log(edit rng, size)
+  bounds = [0] + cuts.map(cut => Int(cut) % (log.size + 1)).sorted() + [log.size]
+
+  rules = Rules.new(sport.start, sport.broken, sport.moves)
+  expect rules.check_chunks(log, bounds) == sport.read(log)
+  expect rules.check(log) == sport.read(log)
+}
+
+// Counts the events '.' in threes, and allows no others.
+fn counter() -> Rules {
+  Rules.new(0, 3, List.filled_by(3, n => Move {
+    from: State(n),
+    event: '.',
+    to: State((n + 1) % 3),
+  }))
+}
+
+test "a log may be empty, or end on either side of a chunk's end" {
+  size = each(0, 1, chunk_size - 1, chunk_size, chunk_size + 1, 2 * chunk_size)
+  expect counter().check(List<u8>.filled(size, '.')) == :possible(State(size % 3))
+}
+
+test "the earliest impossible event is reported, on either side of a chunk's end" {
+  position = each(0, chunk_size - 1, chunk_size, chunk_size + 1, 2 * chunk_size)
+  var log = List<u8>.filled(2 * chunk_size + 1, '.')
+  log[log.size - 1] = '?'
+  log[position] = '!'
+
+  violation = Violation { position, event: '!', state: State(position % 3) }
+  expect counter().check(log) == :impossible(violation)
+}
