@@ -1,0 +1,17 @@
+fn verdict_on(log: Str) -> Text { describe(football.rules().check(log)) }
+
+test "a game may end after two halves, after extra time or in a shoot-out" {
+  log = each("(kpGk|skpPxt)\n", "(k|kG)", "(k|k|k|kPG)", "(k|k|k|k|GGxG)\n(k|k)")
+  expect verdict_on(log) == "possible, and it ends after the final whistle"
+}
+
+test "a log may stop in the middle of a game" {
+  expect verdict_on("(kp|kp") == "possible, and it ends in the second half"
+}
+
+test "an impossible event is named, with its place" {
+  expect verdict_on("(k|k)G") == "impossible at byte 5: a goal after the final whistle"
+  expect verdict_on("(kGG") == "impossible at byte 3: a goal before a kick-off in the first half"
+  expect verdict_on("(kp)") == "impossible at byte 3: the final whistle in the first half"
+  expect verdict_on("(k?") == "impossible at byte 2: an unknown event in the first half"
+}
