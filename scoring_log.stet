@@ -7,7 +7,7 @@ pub module
 
 import parallel
 
-part rules, state_maps, summaries
+part plain_reader, rules, state_maps, summaries
 
 // Large enough that starting a chunk costs next to nothing, and small enough that a second pass
 // through one takes under a millisecond.
