@@ -19,18 +19,78 @@ pub type Verdict = possible(State) | impossible(Violation)
 
 // Checks a whole log, on all cores.
 pub fn Rules.check(self, log: [u8]) -> Verdict {
+  claim @is_verdict(log, result)
+  claim never panics
+
   chunk_count = log.size.ceil_div(chunk_size)
-  @check_chunks(log, List.filled_by(chunk_count + 1, at => min(at * chunk_size, log.size)))
+  bounds =
+    List.filled_by(chunk_count + 1, k => if k < chunk_count { k * chunk_size } else { log.size })
+  @check_chunks(log, bounds)
 }
 
 // Checks a log whose chunk number `k` runs from `bounds[k]` to `bounds[k + 1]`.
 fn Rules.check_chunks(self, log: [u8], bounds: [Int]) -> Verdict {
+  proved require are_bounds(bounds, log.size)
+  claim @is_verdict(log, result)
+  claim never panics
+
   summaries = parallel.filled_by(bounds.size - 1, k => @summarize(log[bounds[k]..bounds[k + 1]]))
+  prove are_summaries(self, log, bounds, summaries)
+  prove every count in 0..=summaries.size {
+    summaries[..count].sum(summary => summary.size) <= log.size
+  } by {
+    summaries_follow_reader(self, log, bounds, summaries, count)
+  }
+
   match @join(summaries) {
-    :possible(state) => :possible(state)
+    :possible(state) => {
+      proof summaries_follow_reader(self, log, bounds, summaries, summaries.size)
+      proof never_was_broken(self, log, log.size)
+      :possible(state)
+    }
     :impossible_in(bad) => {
       chunk = log[bounds[bad.index]..bounds[bad.index + 1]]
-      :impossible(@locate(bad, chunk) catch _ { panic("a chunk disagrees with its own summary") })
+      proof summaries_follow_reader(self, log, bounds, summaries, bad.index)
+      violation = @locate(bad, chunk) catch _ { panic("a chunk disagrees with its own summary") }
+      proof resumes_at(@tables, @start, log[..violation.position], bad.offset)
+      proof never_was_broken(self, log, violation.position)
+      :impossible(violation)
     }
+  }
+}
+
+// Any way of cutting `size` events into chunks, which may be empty.
+spec fn are_bounds(bounds: [Int], size: Int) -> Bool {
+  bounds.size > 0
+    and bounds[0] == 0
+    and bounds[bounds.size - 1] == size
+    and every k in 0..bounds.size - 1 { 0 <= bounds[k] <= bounds[k + 1] <= size }
+}
+
+spec fn are_summaries(rules: Rules, log: [u8], bounds: [Int], summaries: [Summary]) -> Bool {
+  are_bounds(bounds, log.size)
+    and summaries.size == bounds.size - 1
+    and every k in 0..summaries.size {
+      summaries[k].size == bounds[k + 1] - bounds[k]
+        and is_map_of(rules.tables, summaries[k].ends, log[bounds[k]..bounds[k + 1]])
+    }
+}
+
+// Following the first `count` summaries leads to where the plain reader is after their chunks.
+proof fn summaries_follow_reader(
+  rules: Rules,
+  log: [u8],
+  bounds: [Int],
+  summaries: [Summary],
+  count: Int,
+) {
+  require are_summaries(rules, log, bounds, summaries), 0 <= count <= summaries.size
+
+  claim summaries[..count].sum(summary => summary.size) == bounds[count]
+  claim state_through(rules.start, summaries[..count]) == rules.state_at(log, bounds[count])
+
+  if count > 0 {
+    summaries_follow_reader(rules, log, bounds, summaries, count - 1)
+    resumes_at(rules.tables, rules.start, log[..bounds[count]], bounds[count - 1])
   }
 }

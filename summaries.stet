@@ -9,6 +9,8 @@ pub type Summary { ends: StateMap, pub readonly size: Size }
 // Runs a chunk from every state. That needs nothing from the rest of the log, so chunks can be
 // summarized in any order, on any thread.
 pub fn Rules.summarize(self, chunk: [u8]) -> Summary {
+  claim result.size == chunk.size and is_map_of(@tables, result.ends, chunk)
+
   Summary { ends: run_from_every_state(@tables, chunk), size: chunk.size }
 }
 
@@ -17,6 +19,9 @@ pub fn Summary.end_from(self, start: State) -> State { @ends[start] }
 
 // Returns the summary of this chunk followed by `later`.
 pub fn Summary.then(self, later: Summary) -> Summary {
+  claim result.size == @size + later.size
+  claim every start: State { result.end_from(start) == later.end_from(@end_from(start)) }
+
   Summary { ends: compose(@ends, later.ends), size: @size + later.size }
 }
 
@@ -32,10 +37,31 @@ pub type BadChunk {
 // Either the final state of a log that breaks no rule, or the chunk to pass to `locate`.
 pub type Joined = possible(State) | impossible_in(BadChunk)
 
+spec fn state_through(start: State, summaries: [Summary]) -> State {
+  last = summaries.last() else return start
+  last.ends[state_through(start, summaries[..summaries.size - 1])]
+}
+
 // Joins the summaries of a log's chunks, which have to be in the log's order.
 pub fn Rules.join(self, summaries: [Summary]) -> Joined {
+  claim if result is :possible(last) {
+    last == state_through(@start, summaries) and last != @broken
+  }
+
+  claim if result is :impossible_in(bad) {
+    bad.index < summaries.size
+      and bad.offset == summaries[..bad.index].sum(summary => summary.size)
+      and bad.size == summaries[bad.index].size
+      and bad.entry == state_through(@start, summaries[..bad.index])
+      and bad.entry != @broken
+      and summaries[bad.index].ends[bad.entry] == @broken
+  }
+
   var state = @start, offset: Size = 0
   for index, summary in summaries {
+    invariant state == state_through(@start, summaries[..index]) and state != @broken
+    invariant offset == summaries[..index].sum(done => done.size)
+
     end = summary.end_from(state)
     if end == @broken {
       return :impossible_in(BadChunk { index, offset, size: summary.size, entry: state })
@@ -64,11 +90,28 @@ WrongChunk is Shown {
 // Finds the log's earliest impossible event, by a second pass through the one chunk that holds it.
 // Fails if `chunk` has the wrong size, or breaks no rule.
 pub fn Rules.locate(self, bad: BadChunk, chunk: [u8]) -> Violation fails WrongChunk {
+  claim if bad.entry != @broken {
+    succeeds == (chunk.size == bad.size and state_after(@tables, bad.entry, chunk) == @broken)
+  }
+
+  claim if succeeds and bad.entry != @broken {
+    0 <= result.position - bad.offset < chunk.size
+      and result.event == chunk[result.position - bad.offset]
+      and result.state == state_after(@tables, bad.entry, chunk[..result.position - bad.offset])
+      and result.state != @broken
+      and @next(result.state, result.event) == @broken
+  }
+
   if chunk.size != bad.size { fail WrongChunk { index: bad.index } }
 
   var state = bad.entry
   for at, event in chunk {
+    invariant state == state_after(@tables, bad.entry, chunk[..at])
+    invariant state != @broken or bad.entry == @broken
+
     next = @next(state, event)
+    proof resumes_at(@tables, bad.entry, chunk, at + 1)
+    proof stays_broken(self, chunk[at + 1..])
     if next == @broken { return Violation { position: bad.offset + at, event, state } }
     state = next
   }
