@@ -32,11 +32,20 @@ pub type Rules { pub readonly start: State, pub readonly broken: State, tables: 
 
 // Makes rules from the moves that are allowed. Every other event leads to `broken`.
 pub fn Rules.new(start: State, broken: State, moves: [Move]) -> Rules fails BadRules {
+  claim succeeds == (start != broken and are_consistent(broken, moves))
+  claim if succeeds { result.start == start and result.broken == broken }
+  claim if succeeds { has_just(result.tables, broken, moves) }
+
   if start == broken { fail :starts_broken }
 
   var tables: [StateMap; 256] = [[broken; max_states]; 256]
   var is_declared = [[false; max_states]; 256]
-  for move in moves {
+  for at, move in moves {
+    invariant are_consistent(broken, moves[..at]) and has_just(tables, broken, moves[..at])
+    invariant every event: u8, from: State {
+      is_declared[event][from] == declares(moves[..at], from, event)
+    }
+
     if move.from == broken and move.to != broken { fail :leaves_broken(move) }
 
     earlier = tables[move.event][move.from]
@@ -53,3 +62,24 @@ pub fn Rules.new(start: State, broken: State, moves: [Move]) -> Rules fails BadR
 
 // Returns the state that one event leads to.
 pub fn Rules.next(self, state: State, event: u8) -> State { @tables[event][state] }
+
+spec fn declares(moves: [Move], from: State, event: u8) -> Bool {
+  any move in moves { move.from == from and move.event == event }
+}
+
+// No move leaves the broken state, and no two moves disagree.
+spec fn are_consistent(broken: State, moves: [Move]) -> Bool {
+  every move in moves {
+    (move.from != broken or move.to == broken) and every other in moves {
+      if other.from == move.from and other.event == move.event { other.to == move.to }
+    }
+  }
+}
+
+// The tables hold each of the moves, and lead to the broken state everywhere else.
+spec fn has_just(tables: [StateMap; 256], broken: State, moves: [Move]) -> Bool {
+  (every move in moves { tables[move.event][move.from] == move.to })
+    and every event: u8, from: State {
+      declares(moves, from, event) or tables[event][from] == broken
+    }
+}
