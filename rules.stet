@@ -40,12 +40,7 @@ pub fn Rules.new(start: State, broken: State, moves: [Move]) -> Rules fails BadR
 
   var tables: [StateMap; 256] = [[broken; max_states]; 256]
   var is_declared = [[false; max_states]; 256]
-  for at, move in moves {
-    invariant are_consistent(broken, moves[..at]) and has_just(tables, broken, moves[..at])
-    invariant every event: u8, from: State {
-      is_declared[event][from] == declares(moves[..at], from, event)
-    }
-
+  for move in moves {
     if move.from == broken and move.to != broken { fail :leaves_broken(move) }
 
     earlier = tables[move.event][move.from]

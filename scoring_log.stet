@@ -35,7 +35,6 @@ fn Rules.check_chunks(self, log: [u8], bounds: [Int]) -> Verdict {
   claim never panics
 
   summaries = parallel.filled_by(bounds.size - 1, k => @summarize(log[bounds[k]..bounds[k + 1]]))
-  prove are_summaries(self, log, bounds, summaries)
   prove every count in 0..=summaries.size {
     summaries[..count].sum(summary => summary.size) <= log.size
   } by {

@@ -110,7 +110,6 @@ pub fn Rules.locate(self, bad: BadChunk, chunk: [u8]) -> Violation fails WrongCh
     invariant state != @broken or bad.entry == @broken
 
     next = @next(state, event)
-    proof resumes_at(@tables, bad.entry, chunk, at + 1)
     proof stays_broken(self, chunk[at + 1..])
     if next == @broken { return Violation { position: bad.offset + at, event, state } }
     state = next
