@@ -56,7 +56,11 @@ pub fn Rules.new(start: State, broken: State, moves: [Move]) -> Rules fails BadR
 }
 
 // Returns the state that one event leads to.
-pub fn Rules.next(self, state: State, event: u8) -> State { @tables[event][state] }
+pub fn Rules.next(self, state: State, event: u8) -> State {
+  claim result == state_after(@tables, state, [event])
+
+  @tables[event][state]
+}
 
 spec fn declares(moves: [Move], from: State, event: u8) -> Bool {
   any move in moves { move.from == from and move.event == event }

@@ -10,6 +10,7 @@ pub type Summary { ends: StateMap, pub readonly size: Size }
 // summarized in any order, on any thread.
 pub fn Rules.summarize(self, chunk: [u8]) -> Summary {
   claim result.size == chunk.size and is_map_of(@tables, result.ends, chunk)
+  claim every start: State { result.end_from(start) == state_after(@tables, start, chunk) }
 
   Summary { ends: run_from_every_state(@tables, chunk), size: chunk.size }
 }
