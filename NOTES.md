@@ -10,3 +10,10 @@
 3. If my log is bad, I'm told its earliest impossible event.
 4. Nothing that comes after an impossible event makes my log good again.
 5. My log is judged by exactly the rules that I declared. Rules that contradict each other are refused.
+
+## Other rules that a user would notice
+- A move may be declared twice, or lead to the broken state. Only moves that disagree are refused, and the first fault in the list is the one reported.
+- An empty log is possible, and ends in the start state. A chunk may be empty too.
+- `check` reads the whole log, even if its first event is impossible.
+- The demo exits with 1 if a file that it's given is bad or can't be read.
+- The sample sport keeps no score, so it can't tell whether a game should have gone to extra time or a shoot-out.
