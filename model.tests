@@ -28,11 +28,26 @@ pub fn Sport.read(self, log: [u8]) -> Verdict {
 }
 
 // These include both ends of a byte's range, and both sides of its top bit.
-const alphabet: [u8; 4] = [0, 127, 128, 255]
+const edge_bytes: [u8; 4] = [0, 127, 128, 255]
+
+// Picks bytes from a stretch that may be anything from just long enough to the whole range.
+pub fn any_alphabet(edit rng: random.Rng, size: Size) -> List<u8> {
+  span = [size, rng.between(size, max(size, 64)), rng.between(size, 256)][rng.below(3)]
+  first = rng.between(0, 256 - span)
+  var bytes = List.filled_by(span, k => u8(first + k))
+  rng.shuffle(edit bytes)
+  copy bytes[..size]
+}
+
+pub fn any_sport(edit rng: random.Rng) -> Sport { any_sport_of(edit rng, edge_bytes) }
+
+pub fn any_log(edit rng: random.Rng, size: Size) -> List<u8> {
+  any_log_of(edit rng, edge_bytes, size)
+}
 
 // Each event shuffles the fifteen unbroken states, so that no run ever forgets where it started,
 // and a dropped or misplaced event shows in the final state. A few moves are then left out.
-pub fn any_sport(edit rng: random.Rng) -> Sport {
+pub fn any_sport_of(edit rng: random.Rng, alphabet: [u8]) -> Sport {
   var states = List<State>.filled_by(16, state => State(state))
   rng.shuffle(edit states)
   broken = states.remove(0)
@@ -48,6 +63,6 @@ pub fn any_sport(edit rng: random.Rng) -> Sport {
   Sport { start: states[0], broken, moves }
 }
 
-pub fn any_log(edit rng: random.Rng, size: Size) -> List<u8> {
+pub fn any_log_of(edit rng: random.Rng, alphabet: [u8], size: Size) -> List<u8> {
   List.filled_by(size, _ => alphabet[rng.below(alphabet.size)])
 }

@@ -25,10 +25,17 @@ BadRules is Shown {
 
 // A machine of up to sixteen states. A log begins in `start`, and an event that leads to `broken`
 // is impossible.
-pub type Rules { pub readonly start: State, pub readonly broken: State, tables: [StateMap; 256] }
+pub type Rules {
+  pub readonly start: State,
+  pub readonly broken: State,
+  tables: [StateMap; 256],
+  // These are worked out from `tables`, if the sport has few enough events.
+  pairs: PairTables?,
+}
   claim @start != @broken
   // A chunk's end state shows whether it broke a rule only because no event leads out of `broken`.
   claim every event in 0..256 { @tables[event][@broken] == @broken }
+  tested claim if @pairs is some(pairs) { pairs.agree_with(@tables, @broken) }
 
 // Makes rules from the moves that are allowed. Every other event leads to `broken`.
 pub fn Rules.new(start: State, broken: State, moves: [Move]) -> Rules fails BadRules {
@@ -52,7 +59,7 @@ pub fn Rules.new(start: State, broken: State, moves: [Move]) -> Rules fails BadR
     is_declared[move.event][move.from] = true
   }
 
-  Rules { start, broken, tables }
+  Rules { start, broken, tables, pairs: PairTables.of(tables, broken) }
 }
 
 // Returns the state that one event leads to.

@@ -5,9 +5,10 @@
 
 pub module
 
+import arrays
 import parallel
 
-part plain_reader, rules, state_maps, summaries
+part pairs, plain_reader, rules, slots, state_maps, summaries
 
 // Large enough that starting a chunk costs next to nothing, and small enough that a second pass
 // through one takes under a millisecond.
@@ -19,8 +20,8 @@ pub type Verdict = possible(State) | impossible(Violation)
 
 // Checks a whole log, on all cores.
 pub fn Rules.check(self, log: [u8]) -> Verdict {
-  claim @is_verdict(log, result)
-  claim never panics
+  tested claim @is_verdict(log, result)
+  tested claim never panics
 
   chunk_count = log.size.ceil_div(chunk_size)
   bounds =
@@ -31,8 +32,8 @@ pub fn Rules.check(self, log: [u8]) -> Verdict {
 // Checks a log whose chunk number `k` runs from `bounds[k]` to `bounds[k + 1]`.
 fn Rules.check_chunks(self, log: [u8], bounds: [Int]) -> Verdict {
   proved require are_bounds(bounds, log.size)
-  claim @is_verdict(log, result)
-  claim never panics
+  tested claim @is_verdict(log, result)
+  tested claim never panics
 
   summaries = parallel.filled_by(bounds.size - 1, k => @summarize(log[bounds[k]..bounds[k + 1]]))
   prove every count in 0..=summaries.size {

@@ -9,10 +9,21 @@ pub type Summary { ends: StateMap, pub readonly size: Size }
 // Runs a chunk from every state. That needs nothing from the rest of the log, so chunks can be
 // summarized in any order, on any thread.
 pub fn Rules.summarize(self, chunk: [u8]) -> Summary {
-  claim result.size == chunk.size and is_map_of(@tables, result.ends, chunk)
-  claim every start: State { result.end_from(start) == state_after(@tables, start, chunk) }
+  tested claim result.size == chunk.size and is_map_of(@tables, result.ends, chunk)
+  tested claim every start: State { result.end_from(start) == state_after(@tables, start, chunk) }
 
-  Summary { ends: run_from_every_state(@tables, chunk), size: chunk.size }
+  Summary { ends: @map_of(chunk), size: chunk.size }
+}
+
+// Returns the state that `events` lead to from each state, on one thread.
+fn Rules.map_of(self, events: [u8]) -> StateMap {
+  tested claim is_map_of(@tables, result, events)
+
+  if events.size >= step_size and @pairs is some(pairs) {
+    return pairs.run_from_every_state(@broken, events)
+  }
+
+  run_from_every_state(@tables, events)
 }
 
 // Returns the state that the chunk ends in, if it's entered in `start`.

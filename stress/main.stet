@@ -62,22 +62,38 @@ fn compare_football(edit rng: random.Rng) {
   }
 }
 
-// Football soon forgets what state it started in. Here every byte shuffles the states, so one wrong
-// lookup anywhere shows in the final state.
-fn compare_shuffles(edit rng: random.Rng) {
+// Football soon forgets what state it started in. Here every event shuffles the states, so one
+// wrong lookup anywhere shows in the final state.
+fn compare_shuffles(alphabet: [u8], edit rng: random.Rng) {
   var moves = List<Move>(), targets = List<State>.filled_by(15, state => State(state))
-  for event in 0..256 {
+  for event in alphabet {
     rng.shuffle(edit targets)
-    for from, to in targets { moves.push(Move { from: State(from), event: u8(event), to }) }
+    for from, to in targets { moves.push(Move { from: State(from), event, to }) }
   }
 
-  log = rng.bytes(log_size)
+  var log = rng.bytes(log_size)
+  for edit byte in log { byte = alphabet[Int(byte) * alphabet.size / 256] }
   compare(moves, log, edit rng, first_bad: none)
   for size in 0..200 { compare(moves, log[..size], edit rng, first_bad: none) }
+
+  for byte in 0..256 {
+    if alphabet.has(u8(byte)) { continue }
+
+    var game = copy log[..rng.between(1, 2000)]
+    position = rng.below(game.size)
+    game[position] = u8(byte)
+    compare(moves, game, edit rng, first_bad: position)
+  }
 }
 
 fn main() {
   var rng = random.new(1)
   compare_football(edit rng)
-  compare_shuffles(edit rng)
+
+  // How a sport's events are looked up depends on how many there are, and how they're spread.
+  var bytes = List.filled_by(256, byte => u8(byte))
+  compare_shuffles(bytes, edit rng)
+  compare_shuffles(bytes[110..146], edit rng)
+  rng.shuffle(edit bytes)
+  compare_shuffles(bytes[..36], edit rng)
 }

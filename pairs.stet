@@ -1,0 +1,174 @@
+// The vector code for long runs, which advances all sixteen states by two events with one shuffle.
+//
+// Tables for all 65,536 pairs of bytes wouldn't fit in the processor's first cache. So each event
+// that the sport allows has one of a few dozen slots, and there's a table for each pair of slots.
+
+part of scoring_log
+
+// A row of events fills a 256-bit vector, and a step takes two rows.
+const row_size = 32
+const step_size = 2 * row_size
+const step_pairs = step_size / 2
+
+type Row = [u8; row_size]
+
+// Where a pair's table starts, in units of 8 bytes, since an x86 address can't scale by more.
+const place_unit = 8
+const second_weight = max_states / place_unit
+const first_weight = slot_count * second_weight
+
+type Place = u16 where it <= (slot_count - 1) * (first_weight + second_weight)
+
+const pair_table_size = slot_count * slot_count * max_states
+
+type PairTables {
+  // This is never read. It makes `maps` start at a multiple of 16 bytes, so that no table straddles
+  // two cache lines. Without it, a run can take 15% longer.
+  alignment: i128 = 0,
+  maps: [State; pair_table_size],
+  slots: Slots,
+}
+
+// Returns none for a sport whose events don't fit in the slots.
+simd fn PairTables.of(tables: [StateMap; 256], broken: State) -> PairTables? {
+  (slots, owners) = try assign_slots(tables, broken)
+
+  var used: List<(Slot, StateMap)> = [(blank_slot, unchanged)]
+  for slot, owner in owners {
+    if owner is some(event) { used.push((Slot(slot), tables[event])) }
+  }
+
+  var maps: [State; pair_table_size] = [broken; pair_table_size]
+  for (first_slot, first) in used {
+    for (second_slot, second) in used {
+      at = (Int(first_slot) * slot_count + second_slot) * max_states
+      maps[at..at + max_states].copy_from(compose(first, second))
+    }
+  }
+
+  PairTables { maps, slots }
+}
+
+spec fn PairTables.end_from(self, start: Int, first: Int, second: Int) -> State {
+  @maps[(first * slot_count + second) * max_states + start]
+}
+
+// Blanks change nothing, an event's slot does what the event does, and a pair of slots does what
+// one and then the other does.
+spec fn PairTables.agree_with(self, tables: [StateMap; 256], broken: State) -> Bool {
+  every start in 0..max_states {
+    @end_from(start, blank_slot, blank_slot) == start
+      and (every event in 0..256 {
+        tables[event][start]
+          == if @slots.slot_of(u8(event)) is some(slot) {
+            @end_from(start, slot, blank_slot)
+          } else {
+            broken
+          }
+      })
+      and every first in 0..slot_count, second in 0..slot_count {
+        @end_from(start, first, second)
+          == @end_from(@end_from(start, first, blank_slot), second, blank_slot)
+      }
+  }
+}
+
+// Returns the state that `events` lead to from each state.
+simd fn PairTables.run_from_every_state(self, broken: State, events: [u8]) -> StateMap {
+  require events.size >= step_size
+
+  slots = copy @slots
+  var strays: Row = [0; row_size]
+  ends = @run(events, row => slots.of_row(row, edit strays))
+
+  // A stray byte breaks every state, wherever it comes.
+  var any_stray: u8 = 0
+  for k in 0..row_size { any_stray |= strays[k] }
+  if any_stray != 0 { [broken; max_states] } else { ends }
+}
+
+// The places of two steps' pairs.
+type Places = [Place; 2 * step_pairs]
+
+const lane_numbers: [u8; step_size] = arrays.filled_by(k => u8(k))
+
+// Each pass works out one step's places, and looks up those of the step before. Reading places that
+// have only just been stored is much slower.
+inline fn PairTables.run(self, events: [u8], slots_of: fn(Row) -> SlotRow) -> StateMap {
+  require events.size >= step_size
+
+  var places: Places = [0; 2 * step_pairs]
+
+  // The first step is padded with blanks, so that the others are all whole.
+  head_size = u8((events.size - 1) & (step_size - 1)) + 1
+  for lane in 0..step_size by row_size {
+    var slots = slots_of(row_at(events, lane))
+    for k in 0..row_size {
+      slots[k] = if lane_numbers[lane + k] < head_size { slots[k] } else { blank_slot }
+    }
+
+    store_places(slots, edit places, lane / 2)
+  }
+
+  var ends = unchanged, latest = 0, at = Int(head_size)
+  while at <= events.size - step_size {
+    invariant latest == 0 or latest == step_pairs
+
+    // This looks past the end of `events` too, where a caller's next game usually is.
+    events.prefetch(at + prefetch_distance)
+    ready = latest
+    latest ^= step_pairs
+    for lane in 0..step_size by row_size {
+      store_places(slots_of(row_at(events, at + lane)), edit places, latest + lane / 2)
+    }
+
+    ends = @advance(ends, places, ready)
+    at += step_size
+  }
+
+  @advance(ends, places, latest)
+}
+
+inline fn row_at(events: [u8], at: Int) -> Row {
+  require 0 <= at <= events.size - row_size
+
+  var row: Row = [0; row_size]
+  for k in 0..row_size { row[k] = events[at + k] }
+  row
+}
+
+const weights: [i8; row_size] =
+  arrays.filled_by(k => if k % 2 == 0 { first_weight } else { second_weight })
+
+inline fn store_places(slots: SlotRow, edit places: Places, at: Int) {
+  require 0 <= at <= places.size - row_size / 2
+
+  var row: [Place; row_size / 2] = [0; row_size / 2]
+  for k in 0..row_size / 2 {
+    sum = i32(slots[2 * k]) * i32(weights[2 * k]) + i32(slots[2 * k + 1]) * i32(weights[2 * k + 1])
+
+    // The sum is always a Place. The clamp only spells out what x86's multiply-add does with other
+    // bytes, so that the compiler uses that one instruction in place of five.
+    row[k] = u16(sum.clamp(-32768, 32767))
+  }
+
+  for k in 0..row_size / 2 { places[at + k] = row[k] }
+}
+
+inline fn PairTables.advance(self, ends: StateMap, places: Places, at: Int) -> StateMap {
+  require 0 <= at <= step_pairs
+
+  var later = ends
+  for k in 0..step_pairs / 2 {
+    // Composing two tables first halves the chain of shuffles that wait for each other.
+    later = compose(later, compose(@map_at(places[at + 2 * k]), @map_at(places[at + 2 * k + 1])))
+  }
+
+  later
+}
+
+inline fn PairTables.map_at(self, place: Place) -> StateMap {
+  var map = unchanged
+  for state in 0..max_states { map[state] = @maps[Int(place) * place_unit + state] }
+  map
+}

@@ -1,0 +1,104 @@
+// Gives each event that a sport allows a slot, in a way that vector code can look up.
+
+part of scoring_log
+
+// A pair's place is worked out by one multiply-add, whose weights have to fit in an i8.
+const slot_count = 63
+
+// This slot changes no state. It pads a run to a whole number of steps.
+const blank_slot = slot_count - 1
+
+type Slot = u8 where it < slot_count
+type SlotRow = [Slot; row_size]
+
+// The event that each slot stands for.
+type Owners = [u8?; blank_slot]
+
+// A stray is a byte that the sport allows in no state.
+fn is_stray(map: StateMap, broken: State) -> Bool { map == [broken; max_states] }
+
+type Offset = u8 where it + 15 < blank_slot
+
+// A shuffle only picks among sixteen bytes, so an event is looked up by halves. Its top four bits
+// are its group, and its slot is its low four bits plus its group's offset. The groups overlap,
+// with one's events in another's gaps, so a stray may share an event's slot.
+//
+// Strays are marked with their group's bit, under their low four bits. Those below 128 are in
+// `low_strays`, and the rest are in `high_strays`.
+type Slots { offsets: [Offset; 16], low_strays: [u8; 16], high_strays: [u8; 16] }
+
+const group_bits: [u8; 16] = arrays.filled_by(group => u8(1 << (group % 8)))
+
+// This is none for a byte that's marked as a stray.
+spec fn Slots.slot_of(self, event: u8) -> Int? {
+  marks = if event < 128 { @low_strays[event & 15] } else { @high_strays[event & 15] }
+  if (marks & group_bits[event >> 4]) != 0 { return none }
+  Int(event & 15) + @offsets[event >> 4]
+}
+
+// Returns none if the sport's events don't fit.
+fn assign_slots(tables: [StateMap; 256], broken: State) -> (Slots, Owners)? {
+  var slots = Slots { offsets: [0; 16], low_strays: [0; 16], high_strays: [0; 16] }
+  var groups = List.filled(16, List<u8>())
+  for event, map in tables {
+    if not is_stray(map, broken) {
+      groups[event >> 4].push(u8(event))
+    } else if event < 128 {
+      slots.low_strays[event & 15] |= group_bits[event >> 4]
+    } else {
+      slots.high_strays[event & 15] |= group_bits[event >> 4]
+    }
+  }
+
+  // The largest groups are the hardest to fit, so they go first.
+  groups.sort_by(group => -group.size)
+
+  var owners: Owners = [none; blank_slot]
+  for group in groups {
+    first = group.first() else break
+    offset = try first_fit(owners, group)
+    slots.offsets[first >> 4] = offset
+    for event in group { owners[offset + (event & 15)] = event }
+  }
+
+  (slots, owners)
+}
+
+fn first_fit(owners: Owners, group: [u8]) -> Offset? {
+  for offset in 0..blank_slot - 15 {
+    if group.all(event => owners[offset + (event & 15)] is none) { return Offset(offset) }
+  }
+
+  none
+}
+
+// Returns the events' slots, and sets a bit in `strays` for any that's a stray.
+inline fn Slots.of_row(self, events: Row, edit strays: Row) -> SlotRow {
+  var groups: Row = [0; row_size], flipped: Row = [0; row_size]
+  for k in 0..row_size { groups[k] = events[k] >> 4 }
+  for k in 0..row_size { flipped[k] = events[k] ^ 128 }
+
+  low = shuffled(@low_strays, events)
+  high = shuffled(@high_strays, flipped)
+  bits = shuffled(group_bits, groups)
+  for k in 0..row_size { strays[k] |= (low[k] | high[k]) & bits[k] }
+
+  var slots: SlotRow = [0; row_size]
+  for k in 0..row_size {
+    // This is just `@offsets[groups[k]]`, spelled out for the same reason as in `compose`.
+    offset = if groups[k] >= 128 { 0 } else { @offsets[groups[k] & 15] }
+    slots[k] = (events[k] & 15) + offset
+  }
+
+  slots
+}
+
+// x86's byte shuffle, which gives 0 for an index of 128 or more.
+inline fn shuffled(items: [u8; 16], indexes: Row) -> Row {
+  var row: Row = [0; row_size]
+  for k in 0..row_size {
+    row[k] = if indexes[k] >= 128 { 0 } else { items[indexes[k] & 15] }
+  }
+
+  row
+}
