@@ -77,14 +77,18 @@ spec fn PairTables.agree_with(self, tables: [StateMap; 256], broken: State) -> B
 simd fn PairTables.run_from_every_state(self, broken: State, events: [u8]) -> StateMap {
   require events.size >= step_size
 
-  slots = copy @slots
-  var strays: Row = [0; row_size]
-  ends = @run(events, row => slots.of_row(row, edit strays))
+  match @slots {
+    :window(window) => @run(events, row => window.slots_of(row))
+    :groups(groups) => {
+      var strays: Row = [0; row_size]
+      ends = @run(events, row => groups.slots_of(row, edit strays))
 
-  // A stray byte breaks every state, wherever it comes.
-  var any_stray: u8 = 0
-  for k in 0..row_size { any_stray |= strays[k] }
-  if any_stray != 0 { [broken; max_states] } else { ends }
+      // A stray byte breaks every state, wherever it comes.
+      var any_stray: u8 = 0
+      for k in 0..row_size { any_stray |= strays[k] }
+      if any_stray != 0 { [broken; max_states] } else { ends }
+    }
+  }
 }
 
 // The places of two steps' pairs.

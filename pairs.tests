@@ -39,6 +39,8 @@ fn alphabets() -> List<List<u8>> {
   [
     List.filled_by(36, byte => u8(byte)),
     List.filled_by(36, byte => u8(255 - byte)),
+    // It just fits a window.
+    List.filled_by(36, byte => u8(if byte == 0 { 96 - outside_slot } else { 60 + byte })),
     copy "0123456789abcdefghijklmnopqrstuvwxyz".bytes,
     scattered_bytes(1),
   ]
@@ -47,6 +49,16 @@ fn alphabets() -> List<List<u8>> {
 test "sports with three dozen kinds of event get tables for pairs" {
   for alphabet in alphabets() { expect adder(alphabet).pairs is not none }
   for seed in 0..100 { expect adder(scattered_bytes(seed)).pairs is not none }
+}
+
+test "events that are close enough together get a window" {
+  first = each(0, 100, 255 - outside_slot)
+  expect adder([u8(first), u8(first + outside_slot - 1)]).pairs?.slots is some(:window(_))
+  expect adder([u8(first), u8(first + outside_slot)]).pairs?.slots is some(:groups(_))
+}
+
+test "a sport may allow nothing at all" {
+  expect adder([]).summarize([u8(0); step_size]).ends.all(end => end == 15)
 }
 
 test "each event counts once, in a run of any size" {

@@ -11,11 +11,56 @@ const blank_slot = slot_count - 1
 type Slot = u8 where it < slot_count
 type SlotRow = [Slot; row_size]
 
-// The event that each slot stands for.
+// The event that each slot stands for. A slot with no owner breaks every state.
 type Owners = [u8?; blank_slot]
 
 // A stray is a byte that the sport allows in no state.
 fn is_stray(map: StateMap, broken: State) -> Bool { map == [broken; max_states] }
+
+// A window is quicker to look up, and groups suit more sports.
+type Slots = window(Window) | groups(Groups)
+
+// Returns none if the sport's events don't fit.
+fn assign_slots(tables: [StateMap; 256], broken: State) -> (Slots, Owners)? {
+  assign_window(tables, broken) else assign_groups(tables, broken)
+}
+
+// This is none for a byte that's treated as a stray.
+spec fn Slots.slot_of(self, event: u8) -> Int? {
+  match self {
+    :window(window) => Int(window.slot_of(event))
+    :groups(groups) => groups.slot_of(event)
+  }
+}
+
+// For events that are close together, as when they're numbered. The bytes from `first` on take the
+// slots in order, and all the rest share `outside_slot`, which has no owner.
+type Window { first: u8 }
+
+const outside_slot = blank_slot - 1
+
+// The bytes below `first` wrap around, and so are outside too.
+inline fn Window.slot_of(self, event: u8) -> Slot { min(event -% @first, outside_slot) }
+
+fn assign_window(tables: [StateMap; 256], broken: State) -> (Slots, Owners)? {
+  window = Window { first: u8(tables.find_where(map => not is_stray(map, broken)) else 0) }
+  var owners: Owners = [none; blank_slot]
+  for event, map in tables {
+    if is_stray(map, broken) { continue }
+
+    slot = window.slot_of(u8(event))
+    if slot == outside_slot { return none }
+    owners[slot] = u8(event)
+  }
+
+  (:window(window), owners)
+}
+
+inline fn Window.slots_of(self, events: Row) -> SlotRow {
+  var slots: SlotRow = [0; row_size]
+  for k in 0..row_size { slots[k] = @slot_of(events[k]) }
+  slots
+}
 
 type Offset = u8 where it + 15 < blank_slot
 
@@ -25,28 +70,26 @@ type Offset = u8 where it + 15 < blank_slot
 //
 // Strays are marked with their group's bit, under their low four bits. Those below 128 are in
 // `low_strays`, and the rest are in `high_strays`.
-type Slots { offsets: [Offset; 16], low_strays: [u8; 16], high_strays: [u8; 16] }
+type Groups { offsets: [Offset; 16], low_strays: [u8; 16], high_strays: [u8; 16] }
 
 const group_bits: [u8; 16] = arrays.filled_by(group => u8(1 << (group % 8)))
 
-// This is none for a byte that's marked as a stray.
-spec fn Slots.slot_of(self, event: u8) -> Int? {
+spec fn Groups.slot_of(self, event: u8) -> Int? {
   marks = if event < 128 { @low_strays[event & 15] } else { @high_strays[event & 15] }
   if (marks & group_bits[event >> 4]) != 0 { return none }
   Int(event & 15) + @offsets[event >> 4]
 }
 
-// Returns none if the sport's events don't fit.
-fn assign_slots(tables: [StateMap; 256], broken: State) -> (Slots, Owners)? {
-  var slots = Slots { offsets: [0; 16], low_strays: [0; 16], high_strays: [0; 16] }
+fn assign_groups(tables: [StateMap; 256], broken: State) -> (Slots, Owners)? {
+  var layout = Groups { offsets: [0; 16], low_strays: [0; 16], high_strays: [0; 16] }
   var groups = List.filled(16, List<u8>())
   for event, map in tables {
     if not is_stray(map, broken) {
       groups[event >> 4].push(u8(event))
     } else if event < 128 {
-      slots.low_strays[event & 15] |= group_bits[event >> 4]
+      layout.low_strays[event & 15] |= group_bits[event >> 4]
     } else {
-      slots.high_strays[event & 15] |= group_bits[event >> 4]
+      layout.high_strays[event & 15] |= group_bits[event >> 4]
     }
   }
 
@@ -57,11 +100,11 @@ fn assign_slots(tables: [StateMap; 256], broken: State) -> (Slots, Owners)? {
   for group in groups {
     first = group.first() else break
     offset = try first_fit(owners, group)
-    slots.offsets[first >> 4] = offset
+    layout.offsets[first >> 4] = offset
     for event in group { owners[offset + (event & 15)] = event }
   }
 
-  (slots, owners)
+  (:groups(layout), owners)
 }
 
 fn first_fit(owners: Owners, group: [u8]) -> Offset? {
@@ -73,7 +116,7 @@ fn first_fit(owners: Owners, group: [u8]) -> Offset? {
 }
 
 // Returns the events' slots, and sets a bit in `strays` for any that's a stray.
-inline fn Slots.of_row(self, events: Row, edit strays: Row) -> SlotRow {
+inline fn Groups.slots_of(self, events: Row, edit strays: Row) -> SlotRow {
   var groups: Row = [0; row_size], flipped: Row = [0; row_size]
   for k in 0..row_size { groups[k] = events[k] >> 4 }
   for k in 0..row_size { flipped[k] = events[k] ^ 128 }
