@@ -23,6 +23,12 @@ pub fn Rules.check(self, log: [u8]) -> Verdict {
   tested claim @is_verdict(log, result)
   tested claim never panics
 
+  // A short log, such as one game, needs no threads and no lists, unless it turns out to be bad.
+  if log.size <= chunk_size {
+    end = @map_of(log)[@start]
+    if end != @broken { return :possible(end) }
+  }
+
   chunk_count = log.size.ceil_div(chunk_size)
   bounds =
     List.filled_by(chunk_count + 1, k => if k < chunk_count { k * chunk_size } else { log.size })

@@ -84,3 +84,18 @@ test "a chunk of another size, or with nothing wrong in it, is refused" {
   :impossible_in(bad) = join_chunks(rules, ["(", "G)G"]) else panic("the log is bad")
   expect rules.locate(bad, each("G)GG", "GG)")) fails WrongChunk { index: 1 }
 }
+
+test "the earliest impossible event is found on either side of a block's end" {
+  rules = goals_in_play()
+  position = each(1, block_size - 1, block_size, block_size + 1, 2 * block_size, 3 * block_size - 1)
+  var chunk = List<u8>.filled(3 * block_size, 'G')
+  chunk[0] = '('
+  chunk[chunk.size - 1] = '?'
+  chunk[position] = '('
+
+  :impossible_in(bad) = rules.join([rules.summarize(chunk)]) else panic("the log is bad")
+  expect rules.locate(bad, chunk) == Violation { position, event: '(', state: 1 }
+
+  chunk[1..].fill('G')
+  expect rules.locate(bad, chunk) fails WrongChunk { index: 0 }
+}
