@@ -10,9 +10,10 @@ import parallel
 
 part pairs, plain_reader, rules, slots, state_maps, summaries
 
-// Large enough that starting a chunk costs next to nothing, and small enough that a second pass
-// through one takes under a millisecond.
-const chunk_size = 256 * 1024
+// Large enough that starting a chunk costs next to nothing, and small enough that the cores finish
+// a batch at nearly the same time.
+const chunk_size = 64 * 1024
+const chunks_per_batch = 512
 
 // Either the final state of a log that breaks no rule, or the earliest impossible event of a log
 // that does. The final state of such a log is always the broken one.
@@ -32,37 +33,32 @@ pub fn Rules.check(self, log: [u8]) -> Verdict {
   chunk_count = log.size.ceil_div(chunk_size)
   bounds =
     List.filled_by(chunk_count + 1, k => if k < chunk_count { k * chunk_size } else { log.size })
-  @check_chunks(log, bounds)
+  @check_chunks(log, bounds, chunks_per_batch)
 }
 
-// Checks a log whose chunk number `k` runs from `bounds[k]` to `bounds[k + 1]`.
-fn Rules.check_chunks(self, log: [u8], bounds: [Int]) -> Verdict {
+// Checks a log whose chunk number `k` runs from `bounds[k]` to `bounds[k + 1]`. It takes
+// `batch_size` chunks at a time, and stops after a batch that breaks a rule.
+fn Rules.check_chunks(self, log: [u8], bounds: [Int], batch_size: Size) -> Verdict {
+  require batch_size > 0
   proved require are_bounds(bounds, log.size)
   tested claim @is_verdict(log, result)
   tested claim never panics
 
-  summaries = parallel.filled_by(bounds.size - 1, k => @summarize(log[bounds[k]..bounds[k + 1]]))
-  prove every count in 0..=summaries.size {
-    summaries[..count].sum(summary => summary.size) <= log.size
-  } by {
-    summaries_follow_reader(self, log, bounds, summaries, count)
+  var state = @start
+  for first in 0..bounds.size - 1 by batch_size {
+    batch = bounds[first..].first_items(batch_size + 1)
+    summaries = parallel.filled_by(batch.size - 1, k => @summarize(log[batch[k]..batch[k + 1]]))
+    match @join_from(state, summaries) {
+      :possible(end) => state = end
+      :impossible_in(bad) => {
+        chunk = log[batch[bad.index]..batch[bad.index + 1]]
+        found = @locate(bad, chunk) catch _ { panic("a chunk disagrees with its own summary") }
+        return :impossible(Violation { ..found, position: batch[0] + found.position })
+      }
+    }
   }
 
-  match @join(summaries) {
-    :possible(state) => {
-      proof summaries_follow_reader(self, log, bounds, summaries, summaries.size)
-      proof never_was_broken(self, log, log.size)
-      :possible(state)
-    }
-    :impossible_in(bad) => {
-      chunk = log[bounds[bad.index]..bounds[bad.index + 1]]
-      proof summaries_follow_reader(self, log, bounds, summaries, bad.index)
-      violation = @locate(bad, chunk) catch _ { panic("a chunk disagrees with its own summary") }
-      proof resumes_at(@tables, @start, log[..violation.position], bad.offset)
-      proof never_was_broken(self, log, violation.position)
-      :impossible(violation)
-    }
-  }
+  :possible(state)
 }
 
 // Any way of cutting `size` events into chunks, which may be empty.

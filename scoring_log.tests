@@ -5,6 +5,7 @@ test "the verdict is the plain reader's, wherever the log is cut" (
   seed: u32,
   size: u8,
   cuts: [u8],
+  batch_size: u8,
 ) {
   var rng = random.new(seed)
   sport = any_sport(edit rng)
@@ -12,7 +13,7 @@ test "the verdict is the plain reader's, wherever the log is cut" (
   bounds = [0] + cuts.map(cut => Int(cut) % (log.size + 1)).sorted() + [log.size]
 
   rules = Rules.new(sport.start, sport.broken, sport.moves)
-  expect rules.check_chunks(log, bounds) == sport.read(log)
+  expect rules.check_chunks(log, bounds, batch_size % 5 + 1) == sport.read(log)
   expect rules.check(log) == sport.read(log)
 }
 
@@ -38,4 +39,14 @@ test "the earliest impossible event is reported, on either side of a chunk's end
 
   violation = Violation { position, event: '!', state: State(position % 3) }
   expect counter().check(log) == :impossible(violation)
+}
+
+test "a batch is judged from the state that the batches before it end in" {
+  log = "........!..!"
+  bounds = [0, 1, 2, 2, 4, 7, 10, 12]
+  batch_size = each(1..9)
+  expect counter().check_chunks(log[..7], bounds[..6], batch_size) == :possible(1)
+
+  violation = Violation { position: 8, event: '!', state: 2 }
+  expect counter().check_chunks(log, bounds, batch_size) == :impossible(violation)
 }

@@ -69,9 +69,26 @@ pub fn Rules.join(self, summaries: [Summary]) -> Joined {
       and summaries[bad.index].ends[bad.entry] == @broken
   }
 
-  var state = @start, offset: Size = 0
+  @join_from(@start, summaries)
+}
+
+// Joins the summaries of some of a log's chunks, the first of which is entered in `entry`.
+fn Rules.join_from(self, entry: State, summaries: [Summary]) -> Joined {
+  proved require entry != @broken
+  claim if result is :possible(last) { last == state_through(entry, summaries) and last != @broken }
+
+  claim if result is :impossible_in(bad) {
+    bad.index < summaries.size
+      and bad.offset == summaries[..bad.index].sum(summary => summary.size)
+      and bad.size == summaries[bad.index].size
+      and bad.entry == state_through(entry, summaries[..bad.index])
+      and bad.entry != @broken
+      and summaries[bad.index].ends[bad.entry] == @broken
+  }
+
+  var state = entry, offset: Size = 0
   for index, summary in summaries {
-    invariant state == state_through(@start, summaries[..index]) and state != @broken
+    invariant state == state_through(entry, summaries[..index]) and state != @broken
     invariant offset == summaries[..index].sum(done => done.size)
 
     end = summary.end_from(state)
