@@ -25,7 +25,7 @@ pub fn Rules.check(self, log: [u8]) -> Verdict {
   tested claim never panics
 
   // A short log, such as one game, needs no threads and no lists, unless it turns out to be bad.
-  if log.size <= chunk_size {
+  if log.size <= max_unshared_size {
     end = @map_of(log)[@start]
     if end != @broken { return :possible(end) }
   }

@@ -27,7 +27,18 @@ fn counter() -> Rules {
 }
 
 test "a log may be empty, or end on either side of a chunk's end" {
-  size = each(0, 1, chunk_size - 1, chunk_size, chunk_size + 1, 2 * chunk_size)
+  // Only a log of more than two chunks is cut up.
+  size = each(
+    0,
+    1,
+    chunk_size - 1,
+    chunk_size,
+    chunk_size + 1,
+    2 * chunk_size,
+    2 * chunk_size + 1,
+    3 * chunk_size - 1,
+    3 * chunk_size,
+  )
   expect counter().check(List<u8>.filled(size, '.')) == :possible(State(size % 3))
 }
 

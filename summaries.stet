@@ -7,12 +7,44 @@ part of scoring_log
 pub type Summary { ends: StateMap, pub readonly size: Size }
 
 // Runs a chunk from every state. That needs nothing from the rest of the log, so chunks can be
-// summarized in any order, on any thread.
+// summarized in any order, on any thread. A large one is shared with any cores that are idle.
 pub fn Rules.summarize(self, chunk: [u8]) -> Summary {
   tested claim result.size == chunk.size and is_map_of(@tables, result.ends, chunk)
   tested claim every start: State { result.end_from(start) == state_after(@tables, start, chunk) }
 
-  Summary { ends: @map_of(chunk), size: chunk.size }
+  ends = if chunk.size <= max_unshared_size {
+    @map_of(chunk)
+  } else {
+    @map_of_parts(chunk, part_size)
+  }
+
+  Summary { ends, size: chunk.size }
+}
+
+// One core runs this many events in under 20 us, so other cores would be little help.
+const max_unshared_size = 128 * 1024
+
+// A chunk of 1 MB has enough parts of this size to keep the cores evenly busy.
+const part_size = 32 * 1024
+
+// However long the chunk is, no more than this many maps are held at once.
+const max_held_maps = 512
+
+// Returns the state that `events` lead to from each state, by running parts of `size` events on all
+// cores.
+fn Rules.map_of_parts(self, events: [u8], size: Size) -> StateMap {
+  require size > 0
+  tested claim is_map_of(@tables, result, events)
+
+  parallel.fold(
+    events.size.ceil_div(size),
+    max_held_maps,
+    unchanged,
+    (edit ends, k) => {
+      ends = compose(ends, @map_of(events[k * size..].first_items(size)))
+    },
+    (edit ends, take later) => { ends = compose(ends, later) },
+  )
 }
 
 // Returns the state that `events` lead to from each state, on one thread.

@@ -99,3 +99,25 @@ test "the earliest impossible event is found on either side of a block's end" {
   chunk[1..].fill('G')
   expect rules.locate(bad, chunk) fails WrongChunk { index: 0 }
 }
+
+test "a chunk that's run in parts has the plain reader's end for every start" (
+  seed: u32,
+  size: u8,
+  part: u8,
+) {
+  var rng = random.new(seed)
+  sport = any_sport(edit rng)
+  chunk = any_log(edit rng, size)
+
+  ends = Rules.new(sport.start, sport.broken, sport.moves).map_of_parts(chunk, Int(part) + 1)
+  for start in 0..16 { expect ends[start] == sport.state_after(State(start), chunk) }
+}
+
+test "a large chunk's first and last events count" {
+  var chunk = List<u8>.filled(each(max_unshared_size, max_unshared_size + 1), 'G')
+  chunk[0] = ')'
+  chunk[1] = '('
+  chunk[chunk.size - 1] = ')'
+  summary = goals_in_play().summarize(chunk)
+  expect summary.end_from(0) == 2 and summary.end_from(1) == 0
+}

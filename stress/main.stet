@@ -26,8 +26,8 @@ fn read_plainly(moves: [Move], log: [u8]) -> Verdict {
 }
 
 // Checks a log as a caller would who holds it in pieces of any size.
-fn check_in_pieces(rules: Rules, log: [u8], edit rng: random.Rng) -> Verdict {
-  cuts = List.filled_by(1000, _ => rng.below(log.size + 1))
+fn check_in_pieces(rules: Rules, log: [u8], cut_count: Size, edit rng: random.Rng) -> Verdict {
+  cuts = List.filled_by(cut_count, _ => rng.below(log.size + 1))
   bounds = [0] + cuts.sorted() + [log.size]
   pieces = List.filled_by(bounds.size - 1, k => log[bounds[k]..bounds[k + 1]])
   match rules.join(parallel.map(pieces, piece => rules.summarize(piece))) {
@@ -42,7 +42,11 @@ fn compare(moves: [Move], log: [u8], edit rng: random.Rng, first_bad: Int?) {
   if found != first_bad { panic("the plain reader unexpectedly says {plain}") }
 
   rules = Rules.new(start, broken, moves)
-  for verdict in [rules.check(log), check_in_pieces(rules, log, edit rng)] {
+
+  // With few pieces, the cores also share the work on each one.
+  in_few = check_in_pieces(rules, log, 1, edit rng)
+  in_many = check_in_pieces(rules, log, 1000, edit rng)
+  for verdict in [rules.check(log), in_few, in_many] {
     if verdict != plain {
       panic("the package says {verdict}, but the plain reader says {plain}")
     }
