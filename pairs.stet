@@ -21,13 +21,7 @@ type Place = u16 where it <= (slot_count - 1) * (first_weight + second_weight)
 
 const pair_table_size = slot_count * slot_count * max_states
 
-type PairTables {
-  // This is never read. It makes `maps` start at a multiple of 16 bytes, so that no table straddles
-  // two cache lines. Without it, a run can take 15% longer.
-  alignment: i128 = 0,
-  maps: [State; pair_table_size],
-  slots: Slots,
-}
+type PairTables { maps: [State; pair_table_size], slots: Slots }
 
 // Returns none for a sport whose events don't fit in the slots.
 simd fn PairTables.of(tables: [StateMap; 256], broken: State) -> PairTables? {

@@ -26,11 +26,15 @@ BadRules is Shown {
 // A machine of up to sixteen states. A log begins in `start`, and an event that leads to `broken`
 // is impossible.
 pub type Rules {
-  pub readonly start: State,
-  pub readonly broken: State,
+  // The tables come first, so that each starts at a multiple of 16 bytes if the rules do. Otherwise
+  // one in four straddles two cache lines, and a run takes about 10% longer.
   tables: [StateMap; 256],
   // These are worked out from `tables`, if the sport has few enough events.
   pairs: PairTables?,
+  pub readonly start: State,
+  pub readonly broken: State,
+  // This rounds the size up to a multiple of 16 bytes, for rules that are kept in a list.
+  padding: Int = 0,
 }
   claim @start != @broken
   // A chunk's end state shows whether it broke a rule only because no event leads out of `broken`.
