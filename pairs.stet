@@ -88,7 +88,13 @@ simd fn PairTables.run_from_every_state(self, broken: State, events: [u8]) -> St
 // The places of two steps' pairs.
 type Places = [Place; 2 * step_pairs]
 
-const lane_numbers: [u8; step_size] = arrays.filled_by(k => u8(k))
+const lane_numbers = numbered_lanes()
+
+fn numbered_lanes() -> [u8; step_size] {
+  var lanes = [u8(0); step_size]
+  for k in 0..step_size { lanes[k] = u8(k) }
+  lanes
+}
 
 // Each pass works out one step's places, and looks up those of the step before. Reading places that
 // have only just been stored is much slower.
@@ -135,8 +141,13 @@ inline fn row_at(events: [u8], at: Int) -> Row {
   row
 }
 
-const weights: [i8; row_size] =
-  arrays.filled_by(k => if k % 2 == 0 { first_weight } else { second_weight })
+const weights = alternating_weights()
+
+fn alternating_weights() -> [i8; row_size] {
+  var row = [i8(second_weight); row_size]
+  for k in 0..row_size by 2 { row[k] = first_weight }
+  row
+}
 
 inline fn store_places(slots: SlotRow, edit places: Places, at: Int) {
   require 0 <= at <= places.size - row_size / 2

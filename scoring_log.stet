@@ -5,7 +5,6 @@
 
 pub module
 
-import arrays
 import parallel
 
 part pairs, plain_reader, rules, slots, state_maps, summaries

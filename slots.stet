@@ -72,7 +72,7 @@ type Offset = u8 where it + 15 < blank_slot
 // `low_strays`, and the rest are in `high_strays`.
 type Groups { offsets: [Offset; 16], low_strays: [u8; 16], high_strays: [u8; 16] }
 
-const group_bits: [u8; 16] = arrays.filled_by(group => u8(1 << (group % 8)))
+const group_bits: [u8; 16] = [1, 2, 4, 8, 16, 32, 64, 128, 1, 2, 4, 8, 16, 32, 64, 128]
 
 spec fn Groups.slot_of(self, event: u8) -> Int? {
   marks = if event < 128 { @low_strays[event & 15] } else { @high_strays[event & 15] }
