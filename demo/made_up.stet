@@ -10,6 +10,8 @@ pub const broken: State = max_states - 1
 // The first of `events` ends a game, from any state. Each of the others is allowed in about three
 // states out of four, and leads anywhere.
 pub fn moves(seed: Int, events: [u8]) -> List<Move> {
+  require not events.is_empty()
+
   var rng = random.new(seed), all = List<Move>()
   for from in 0..broken {
     all.push(Move { from: State(from), event: events[0], to: start })
@@ -25,6 +27,8 @@ pub fn moves(seed: Int, events: [u8]) -> List<Move> {
 
 // Returns whole games of one to two thousand events each, with at least `size` events in all.
 pub fn games(seed: Int, sport: [Move], size: Size) -> List<u8> {
+  require not sport.is_empty()
+
   game_end = sport[0].event
   choices = List.filled_by(max_states, state => {
     sport.filter(move => move.from == state and move.event != game_end)
