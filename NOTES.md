@@ -1,6 +1,7 @@
 # Notes
 
 ## Open questions
+- May one lookup take two events? The spec says that a byte picks its transition table. Here two neighboring bytes usually pick a table that's made from both of theirs, which is nearly twice as fast. Each chunk is still run from every state together, and each lookup still advances them all.
 - Is a log that stops in the middle of a game bad? The spec speaks only of impossible events, so such a log passes, and the caller can judge its final state.
 - May a machine leave its broken state? Here it may not, and rules that say it can are refused. A later event would otherwise hide an earlier impossible one.
 
@@ -14,6 +15,6 @@
 ## Other rules that a user would notice
 - A move may be declared twice, or lead to the broken state. Only moves that disagree are refused, and the first fault in the list is the one reported.
 - An empty log is possible, and ends in the start state. A chunk may be empty too.
-- `check` may read up to 32 MiB past an impossible event before it stops.
+- `check` may read up to 32 MiB past an impossible event before it stops. `summarize` always reads its whole chunk.
 - The demo exits with 1 if a file that it's given is bad or can't be read.
 - The sample sport keeps no score, so it can't tell whether a game should have gone to extra time or a shoot-out.

@@ -1,7 +1,7 @@
 # scoring_log
 A Stet package that finds impossible events in long sports scoring logs, such as a goal after the final whistle. You describe the sport as a machine of up to sixteen states, and pass a log with one byte for each event. You get back its final state, or its earliest impossible event.
 
-Each chunk of the log is run from all sixteen states at once, with one vector shuffle for each event. So a chunk needs nothing from those before it, and chunks are checked on separate threads and joined afterward.
+Each chunk of the log is run from all sixteen states at once, with one vector shuffle for each event, or for each two events in most sports. So a chunk needs nothing from those before it, and chunks are checked on separate threads and joined afterward.
 
 ## Using it
 Add the package with `stet add PATH/TO/THIS/FOLDER sports/scoring_log`.
@@ -46,8 +46,8 @@ If the log is in several files, or is too large for memory, summarize each piece
 | Call | What it does |
 |-|-|
 | `Rules.new(start, broken, moves)` | Makes rules over the states 0 to 15. Fails if `start` is `broken`, a move leaves `broken`, or two moves disagree. |
-| `rules.check(log)` | Checks a whole log on all cores, in chunks of 256 KiB. A `Violation` has the position, the event and the state that it came in. |
-| `rules.summarize(chunk)` | Returns a chunk's map from start states to end states, and its size. |
+| `rules.check(log)` | Checks a whole log, on all cores if it's over 128 KiB, and stops soon after an impossible event. A `Violation` has the position, the event and the state that it came in. |
+| `rules.summarize(chunk)` | Returns a chunk's map from start states to end states, and its size. A chunk of over 128 KiB is shared with any idle cores. |
 | `rules.join(summaries)` | Takes summaries in the log's order, and returns the final state or the first bad chunk. |
 | `rules.locate(bad, chunk)` | Finds the impossible event in that chunk. Fails if the chunk has the wrong size or breaks no rule. |
 | `summary.then(later)` | Merges the summaries of two neighboring chunks. |
@@ -65,22 +65,37 @@ demo/football.stet is a sample sport with all sixteen states: football with pena
     tmp/demo tmp/game.log         # impossible at byte 8: a goal after the final whistle
 
     stet build demo/bench.stet -o tmp/bench
-    tmp/bench                     # invents 400 MB of games, and times them
+    tmp/bench                     # invents 400 MB of games in each of five sports, and times them
+    tmp/bench football            # or just in one
 
-| 400 MB in memory, on a shared 2.1 GHz Xeon | Typical time | Speed |
+## Speed
+These are typical times for 400 MB in memory, on four shared cores of a 2.7 GHz Xeon. They can vary by a third from run to run. A plain reader takes 620 ms.
+
+| How it's checked | Up to three dozen kinds of event | 200 kinds |
 |-|-:|-:|
-| A plain reader | 880 ms | 0.45 GB/s |
-| `check`, on one core | 150 ms | 2.7 GB/s |
-| `check`, on four cores | 40 ms | 10 GB/s |
+| Whole, with `check` | 18 ms | 27 ms |
+| In pieces of 1 MB, one after another | 23 ms | 34 ms |
+| In pieces of 1 MB, with `parallel.map` | 19 ms | 28 ms |
+| One game of about 1,500 events at a time, on one core | 65 ms | 110 ms |
+
+A shuffle takes two events at once if the sport's events fit in 62 slots. They always do if they're among 61 consecutive bytes, and three dozen nearly always do wherever they are. Other sports take one event at a time, and get the same answers.
+
+`Rules` take 66 KiB and a few microseconds to make, so make them once. Checking a clean game allocates nothing, and checking a whole 400 MB log allocates under 100 KiB at a time.
 
 The shuffle is only used in an optimized build, and on x86-64 it takes AVX2.
 
 ## What's proved
-The plain reader in these claims takes one event at a time, and is in plain_reader.stet.
-- For any rules and any log, `check` gives the plain reader's verdict and final state, and never panics.
-- So do `summarize`, `join` and `locate` when they're used together as above, wherever the log is cut.
-- The event that's reported for a bad log is its earliest impossible one. A log only passes if no event in it is impossible, whatever comes later.
-- A summary has the plain reader's end state for each of the sixteen starts, and `then` applies one summary after the other.
-- Rules allow just the moves that were declared, and are refused in just the three cases above.
+The plain reader here takes one event at a time, and is in plain_reader.stet.
+- Rules allow just the moves that were declared, and are refused in just the three cases above. `next` takes an event as the plain reader does, and no event leads out of the broken state.
+- `join` follows its summaries from the start state, and gives the final state or the first chunk that ends in the broken one. `then` applies one summary after the other.
+- The loop that takes one event at a time gives the plain reader's end state for each of the sixteen starts. Only runs of under 64 events, and sports with too many events for pairs, use it.
 
-The proofs assume that the compiler's vector code and threads give a plain loop's results. That's only tested: test/large.sh compares an optimized build with a separate plain reader, on logs of 300 MB. Which reason `Rules.new` gives for a refusal is only tested too, as are the sample sport and its invented games. The total size of summaries that you merge or join is checked at run time, and panics past 2^56 events.
+## What's only tested
+The loop that takes two events at a time isn't proved, and so nor is anything that uses it. These are stated as `tested claim`s, and also compared with a separate plain reader on generated sports and logs:
+- `check` gives the plain reader's verdict and final state, and never panics.
+- So do `summarize`, `join` and `locate` when they're used together as above, wherever the log is cut.
+- The event that's reported for a bad log is its earliest impossible one.
+- A summary has the plain reader's end state for each of the sixteen starts.
+- The tables for pairs agree with the declared moves.
+
+Ordinary tests don't run the real vector instructions or threads, so test/large.sh compares an optimized build with a plain reader, on logs of 300 MB. Which reason `Rules.new` gives for a refusal is only tested too, as are the sample sport and its invented games. The total size of summaries that you merge or join is checked at run time, and panics past 2^56 events.

@@ -77,7 +77,8 @@ spec fn are_summaries(rules: Rules, log: [u8], bounds: [Int], summaries: [Summar
     }
 }
 
-// Following the first `count` summaries leads to where the plain reader is after their chunks.
+// Following the first `count` summaries leads to where the plain reader is after their chunks. No
+// proof uses this while the claims on `check_chunks` are only tested.
 proof fn summaries_follow_reader(
   rules: Rules,
   log: [u8],
