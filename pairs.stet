@@ -116,6 +116,7 @@ inline fn PairTables.run(self, events: [u8], slots_of: fn(Row) -> SlotRow) -> St
 
   var ends = unchanged, latest = 0, at = Int(head_size)
   while at <= events.size - step_size {
+    // The two halves of `places` take turns.
     invariant latest == 0 or latest == step_pairs
 
     // This looks past the end of `events` too, where a caller's next game usually is.

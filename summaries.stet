@@ -120,6 +120,7 @@ fn Rules.join_from(self, entry: State, summaries: [Summary]) -> Joined {
 
   var state = entry, offset: Size = 0
   for index, summary in summaries {
+    // `state` and `offset` cover the chunks before this one, none of which broke a rule.
     invariant state == state_through(entry, summaries[..index]) and state != @broken
     invariant offset == summaries[..index].sum(done => done.size)
 
