@@ -53,10 +53,7 @@ test "the earliest impossible event is reported, on either side of a chunk's end
 }
 
 test "a batch is judged from the state that the batches before it end in" {
-  var log = List<u8>.filled(12, '.')
-  log[8] = '!'
-  log[11] = '!'
-
+  log = "........!..!"
   bounds = [0, 1, 2, 2, 4, 7, 10, 12]
   batch_size = each(1..9)
   expect counter().check_chunks(log[..7], bounds[..6], batch_size) == :possible(1)
