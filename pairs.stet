@@ -21,30 +21,89 @@ type Place = u16 where it <= (slot_count - 1) * (first_weight + second_weight)
 
 const pair_table_size = slot_count * slot_count * max_states
 
-type PairTables { maps: [State; pair_table_size], slots: Slots }
+type SlotMaps = [StateMap; slot_count]
+type PairMaps = [State; pair_table_size]
+
+type PairTables { maps: PairMaps, slots: Slots }
 
 // Returns none for a sport whose events don't fit in the slots.
 simd fn PairTables.of(tables: [StateMap; 256], broken: State) -> PairTables? {
+  proved require every event in 0..256 { tables[event][broken] == broken }
+  claim if result is some(pairs) { pairs.agree_with(tables, broken) }
+
   (slots, owners) = try assign_slots(tables, broken)
 
-  var used: List<(Slot, StateMap)> = [(blank_slot, unchanged)]
+  var singles: SlotMaps = [[broken; max_states]; slot_count], used: List<Slot> = [blank_slot]
+  singles[blank_slot] = unchanged
   for slot, owner in owners {
-    if owner is some(event) { used.push((Slot(slot), tables[event])) }
-  }
+    invariant singles[blank_slot] == unchanged
+    invariant every other in 0..blank_slot {
+      singles[other]
+        == if other < slot and owners[other] is some(event) {
+          tables[event]
+        } else {
+          [broken; max_states]
+        }
+    }
 
-  var maps: [State; pair_table_size] = [broken; pair_table_size]
-  for (first_slot, first) in used {
-    for (second_slot, second) in used {
-      at = (Int(first_slot) * slot_count + second_slot) * max_states
-      maps[at..at + max_states].copy_from(compose(first, second))
+    invariant every other: Slot { used.has(other) or is_stray(singles[other], broken) }
+
+    if owner is some(event) {
+      singles[slot] = tables[event]
+      used.push(Slot(slot))
     }
   }
 
-  PairTables { maps, slots }
+  prove every state in 0..max_states { unchanged[state] == state }
+  PairTables { maps: compose_pairs(singles, used, broken), slots }
+}
+
+// Composes the maps of every two slots. Those that aren't `used` break every state.
+inline fn compose_pairs(singles: SlotMaps, used: [Slot], broken: State) -> PairMaps {
+  proved require every slot: Slot { singles[slot][broken] == broken }
+  proved require every slot: Slot { used.has(slot) or is_stray(singles[slot], broken) }
+  claim every first: Slot, second: Slot, start: State {
+    end_of_pair(result, start, first, second) == singles[second][singles[first][start]]
+  }
+
+  var maps: PairMaps = [broken; pair_table_size]
+  for row, first in used {
+    invariant every a: Slot, b: Slot, start: State {
+      end_of_pair(maps, start, a, b) == singles[b][singles[a][start]]
+        or (end_of_pair(maps, start, a, b) == broken and not (used[..row].has(a) and used.has(b)))
+    }
+
+    for column, second in used {
+      invariant every a: Slot, b: Slot, start: State {
+        end_of_pair(maps, start, a, b) == singles[b][singles[a][start]]
+          or (end_of_pair(maps, start, a, b) == broken
+            and not (used[..row].has(a) and used.has(b))
+            and not (a == first and used[..column].has(b)))
+      }
+
+      store_pair(edit maps, first, second, compose(singles[first], singles[second]))
+    }
+  }
+
+  maps
+}
+
+inline fn store_pair(edit maps: PairMaps, first: Slot, second: Slot, map: StateMap) {
+  claim every a: Slot, b: Slot, start: State {
+    end_of_pair(maps, start, a, b)
+      == if a == first and b == second { map[start] } else { end_of_pair(old maps, start, a, b) }
+  }
+
+  at = (Int(first) * slot_count + second) * max_states
+  maps[at..at + max_states].copy_from(map)
+}
+
+spec fn end_of_pair(maps: PairMaps, start: Int, first: Int, second: Int) -> State {
+  maps[(first * slot_count + second) * max_states + start]
 }
 
 spec fn PairTables.end_from(self, start: Int, first: Int, second: Int) -> State {
-  @maps[(first * slot_count + second) * max_states + start]
+  end_of_pair(@maps, start, first, second)
 }
 
 // Blanks change nothing, an event's slot does what the event does, and a pair of slots does what

@@ -39,7 +39,7 @@ pub type Rules {
   claim @start != @broken
   // A chunk's end state shows whether it broke a rule only because no event leads out of `broken`.
   claim every event in 0..256 { @tables[event][@broken] == @broken }
-  tested claim if @pairs is some(pairs) { pairs.agree_with(@tables, @broken) }
+  claim if @pairs is some(pairs) { pairs.agree_with(@tables, @broken) }
 
 // Makes rules from the moves that are allowed. Every other event leads to `broken`.
 pub fn Rules.new(start: State, broken: State, moves: [Move]) -> Rules fails BadRules {

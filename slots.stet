@@ -22,6 +22,8 @@ type Slots = window(Window) | groups(Groups)
 
 // Returns none if the sport's events don't fit.
 fn assign_slots(tables: [StateMap; 256], broken: State) -> (Slots, Owners)? {
+  claim if result is some((slots, owners)) { slots.fit(owners, tables, broken) }
+
   assign_window(tables, broken) else assign_groups(tables, broken)
 }
 
@@ -30,6 +32,22 @@ spec fn Slots.slot_of(self, event: u8) -> Int? {
   match self {
     :window(window) => Int(window.slot_of(event))
     :groups(groups) => groups.slot_of(event)
+  }
+}
+
+// Each event owns its slot. A stray either has no slot, or has one that nothing owns.
+spec fn Slots.fit(self, owners: Owners, tables: [StateMap; 256], broken: State) -> Bool {
+  every event in 0..256 {
+    if @slot_of(u8(event)) is some(slot) {
+      0 <= slot < blank_slot
+        and if owners[slot] is some(owner) {
+          owner == event
+        } else {
+          is_stray(tables[event], broken)
+        }
+    } else {
+      is_stray(tables[event], broken)
+    }
   }
 }
 
@@ -43,9 +61,19 @@ const outside_slot = blank_slot - 1
 inline fn Window.slot_of(self, event: u8) -> Slot { min(event -% @first, outside_slot) }
 
 fn assign_window(tables: [StateMap; 256], broken: State) -> (Slots, Owners)? {
+  claim if result is some((slots, owners)) { slots.fit(owners, tables, broken) }
+
   window = Window { first: u8(tables.find_where(map => not is_stray(map, broken)) else 0) }
   var owners: Owners = [none; blank_slot]
   for event, map in tables {
+    invariant every slot in 0..blank_slot {
+      if owners[slot] is some(owner) { slot != outside_slot and window.slot_of(owner) == slot }
+    }
+
+    invariant every done in 0..event {
+      is_stray(tables[done], broken) or owners[window.slot_of(u8(done))] == u8(done)
+    }
+
     if is_stray(map, broken) { continue }
 
     slot = window.slot_of(u8(event))
@@ -74,40 +102,99 @@ type Groups { offsets: [Offset; 16], low_strays: [u8; 16], high_strays: [u8; 16]
 
 const group_bits: [u8; 16] = [1, 2, 4, 8, 16, 32, 64, 128, 1, 2, 4, 8, 16, 32, 64, 128]
 
-spec fn Groups.slot_of(self, event: u8) -> Int? {
+spec fn Groups.is_marked(self, event: u8) -> Bool {
   marks = if event < 128 { @low_strays[event & 15] } else { @high_strays[event & 15] }
-  if (marks & group_bits[event >> 4]) != 0 { return none }
+  (marks & group_bits[event >> 4]) != 0
+}
+
+spec fn Groups.slot_of(self, event: u8) -> Int? {
+  if @is_marked(event) { return none }
   Int(event & 15) + @offsets[event >> 4]
 }
 
+inline fn Groups.mark(edit self, stray: u8) {
+  claim every byte: u8 {
+    @is_marked(byte) == (byte == stray or (old self).is_marked(byte))
+  }
+
+  if stray < 128 {
+    @low_strays[stray & 15] |= group_bits[stray >> 4]
+  } else {
+    @high_strays[stray & 15] |= group_bits[stray >> 4]
+  }
+}
+
 fn assign_groups(tables: [StateMap; 256], broken: State) -> (Slots, Owners)? {
+  claim if result is some((slots, owners)) { slots.fit(owners, tables, broken) }
+
   var layout = Groups { offsets: [0; 16], low_strays: [0; 16], high_strays: [0; 16] }
   var groups = List.filled(16, List<u8>())
   for event, map in tables {
-    if not is_stray(map, broken) {
-      groups[event >> 4].push(u8(event))
-    } else if event < 128 {
-      layout.low_strays[event & 15] |= group_bits[event >> 4]
-    } else {
-      layout.high_strays[event & 15] |= group_bits[event >> 4]
+    invariant every byte: u8 {
+      layout.is_marked(byte) == (byte < event and is_stray(tables[byte], broken))
     }
+
+    invariant groups.size == 16
+    invariant every top in 0..16 {
+      every byte in groups[top] { byte >> 4 == top }
+    }
+
+    invariant every byte: u8 {
+      if byte < event and not is_stray(tables[byte], broken) { groups[byte >> 4].has(byte) }
+    }
+
+    if is_stray(map, broken) { layout.mark(u8(event)) } else { groups[event >> 4].push(u8(event)) }
+  }
+
+  (offsets, owners) = try overlap(groups)
+  (:groups(Groups { ..layout, offsets }), owners)
+}
+
+// Finds an offset for each group, such that no two events share a slot.
+fn overlap(groups: [List<u8>]) -> ([Offset; 16], Owners)? {
+  require groups.size == 16
+  proved require every top in 0..16 {
+    every event in groups[top] { event >> 4 == top }
+  }
+
+  claim if result is some((offsets, owners)) {
+    every top in 0..16 { owns_slots(groups[top], offsets[top], owners) }
   }
 
   // The largest groups are the hardest to fit, so they go first.
-  groups.sort_by(group => -group.size)
+  var order = group_numbers
+  order.sort_by(top => -groups[top].size)
+  prove every top in 0..16 { group_numbers[top] == top and order.has(u8(top)) }
 
-  var owners: Owners = [none; blank_slot]
-  for group in groups {
-    first = group.first() else break
-    offset = try first_fit(owners, group)
-    layout.offsets[first >> 4] = offset
-    for event in group { owners[offset + (event & 15)] = event }
+  var offsets: [Offset; 16] = [0; 16], owners: Owners = [none; blank_slot]
+  for at, top in order {
+    invariant every done in order[..at] { owns_slots(groups[done], offsets[done], owners) }
+
+    offset = try first_fit(owners, groups[top])
+    offsets[top] = offset
+    spec before = owners
+    for k, event in groups[top] {
+      invariant owns_slots(groups[top][..k], offset, owners)
+      invariant every slot in 0..blank_slot { before[slot] is none or owners[slot] == before[slot] }
+
+      owners[offset + (event & 15)] = event
+    }
   }
 
-  (:groups(layout), owners)
+  (offsets, owners)
+}
+
+const group_numbers: [u8; 16] = [0, 1, 2, 3, 4, 5, 6, 7, 8, 9, 10, 11, 12, 13, 14, 15]
+
+spec fn owns_slots(group: [u8], offset: Offset, owners: Owners) -> Bool {
+  every event in group { owners[offset + (event & 15)] == event }
 }
 
 fn first_fit(owners: Owners, group: [u8]) -> Offset? {
+  claim if result is some(offset) {
+    every event in group { owners[offset + (event & 15)] is none }
+  }
+
   for offset in 0..blank_slot - 15 {
     if group.all(event => owners[offset + (event & 15)] is none) { return Offset(offset) }
   }
