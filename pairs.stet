@@ -106,19 +106,22 @@ spec fn PairTables.end_from(self, start: Int, first: Int, second: Int) -> State 
   end_of_pair(@maps, start, first, second)
 }
 
-// Blanks change nothing, an event's slot does what the event does, and a pair of slots does what
-// one and then the other does.
+// An event's slot does what the event does, and an event with no slot breaks every state.
 spec fn PairTables.agree_with(self, tables: [StateMap; 256], broken: State) -> Bool {
+  @are_composed() and every start in 0..max_states, event in 0..256 {
+    tables[event][start]
+      == if @slots.is_marked(u8(event)) {
+        broken
+      } else {
+        @end_from(start, @slots.slot_of(u8(event)), blank_slot)
+      }
+  }
+}
+
+// Blanks change nothing, and a pair of slots does what one and then the other does.
+spec fn PairTables.are_composed(self) -> Bool {
   every start in 0..max_states {
     @end_from(start, blank_slot, blank_slot) == start
-      and (every event in 0..256 {
-        tables[event][start]
-          == if @slots.slot_of(u8(event)) is some(slot) {
-            @end_from(start, slot, blank_slot)
-          } else {
-            broken
-          }
-      })
       and every first in 0..slot_count, second in 0..slot_count {
         @end_from(start, first, second)
           == @end_from(@end_from(start, first, blank_slot), second, blank_slot)
@@ -129,16 +132,26 @@ spec fn PairTables.agree_with(self, tables: [StateMap; 256], broken: State) -> B
 // Returns the state that `events` lead to from each state.
 simd fn PairTables.run_from_every_state(self, broken: State, events: [u8]) -> StateMap {
   require events.size >= step_size
+  proved require @are_composed()
+  claim every start: State {
+    result[start] == if @slots.marks_any(events) { broken } else { @state_after(start, events) }
+  }
 
+  // Each case gets its own copy of the loop, which doesn't have to test for the other.
+  var strays: Row = [0; row_size]
   match @slots {
-    :window(window) => @run(events, row => window.slots_of(row))
+    :window(window) => @run(:window(window), events, edit strays)
     :groups(groups) => {
-      var strays: Row = [0; row_size]
-      ends = @run(events, row => groups.slots_of(row, edit strays))
+      ends = @run(:groups(groups), events, edit strays)
 
       // A stray byte breaks every state, wherever it comes.
       var any_stray: u8 = 0
-      for k in 0..row_size { any_stray |= strays[k] }
+      for k in 0..row_size {
+        invariant (any_stray != 0) == any done in 0..k { strays[done] != 0 }
+
+        any_stray |= strays[k]
+      }
+
       if any_stray != 0 { [broken; max_states] } else { ends }
     }
   }
@@ -157,44 +170,88 @@ fn numbered_lanes() -> [u8; step_size] {
 
 // Each pass works out one step's places, and looks up those of the step before. Reading places that
 // have only just been stored is much slower.
-inline fn PairTables.run(self, events: [u8], slots_of: fn(Row) -> SlotRow) -> StateMap {
+inline fn PairTables.run(self, slots: Slots, events: [u8], edit strays: Row) -> StateMap {
   require events.size >= step_size
-
-  var places: Places = [0; 2 * step_pairs]
+  proved require @are_composed(), slots == @slots, not has_any(strays)
+  claim every start: State { result[start] == @state_after(start, events) }
+  claim has_any(strays) == slots.marks_any(events)
 
   // The first step is padded with blanks, so that the others are all whole.
+  var places: Places = [0; 2 * step_pairs]
   head_size = u8((events.size - 1) & (step_size - 1)) + 1
-  for lane in 0..step_size by row_size {
-    var slots = slots_of(row_at(events, lane))
-    for k in 0..row_size {
-      slots[k] = if lane_numbers[lane + k] < head_size { slots[k] } else { blank_slot }
-    }
-
-    store_places(slots, edit places, lane / 2)
-  }
+  slots.place_head(events, head_size, edit places, edit strays)
 
   var ends = unchanged, latest = 0, at = Int(head_size)
+  spec var done = 0
+  prove every state in 0..max_states { unchanged[state] == state }
   while at <= events.size - step_size {
     // The two halves of `places` take turns.
     invariant latest == 0 or latest == step_pairs
+    invariant 0 <= done < at <= events.size and at <= done + step_size
+    invariant (events.size - at) % step_size == 0
+
+    // `ends` covers the events before `done`, and the latest places cover the step from there.
+    invariant every start: State { ends[start] == @state_after(start, events[..done]) }
+    invariant slots.has_places(events[done..at], places, latest, step_pairs)
+    invariant has_any(strays) == slots.marks_any(events[..max(at, step_size)])
 
     // This looks past the end of `events` too, where a caller's next game usually is.
     events.prefetch(at + prefetch_distance)
     ready = latest
     latest ^= step_pairs
-    for lane in 0..step_size by row_size {
-      store_places(slots_of(row_at(events, at + lane)), edit places, latest + lane / 2)
-    }
+    slots.place_step(events, at, edit places, latest, edit strays)
 
+    prove slots.has_places(events[done..at], places, ready, step_pairs)
+    proof places_follow_events(self, events, done, at, places, ready)
     ends = @advance(ends, places, ready)
+    spec done = at
     at += step_size
   }
 
+  prove at == events.size
+  proof places_follow_events(self, events, done, at, places, latest)
   @advance(ends, places, latest)
+}
+
+// Stores the places of the first `size` events, and of enough blanks to make a step.
+inline fn Slots.place_head(self, events: [u8], size: u8, edit places: Places, edit strays: Row) {
+  require events.size >= step_size
+  proved require size <= step_size
+  claim @has_places(events[..size], places, 0, step_pairs)
+  claim has_any(strays) == (has_any(old strays) or @marks_any(events[..step_size]))
+
+  for lane in 0..step_size by row_size {
+    var slots = @slots_of(row_at(events, lane), edit strays)
+    for k in 0..row_size {
+      slots[k] = if lane_numbers[lane + k] < size { slots[k] } else { blank_slot }
+    }
+
+    store_places(slots, edit places, lane / 2)
+  }
+}
+
+// Stores the places of the step that begins at `from`, in the half of `places` that begins at `to`.
+inline fn Slots.place_step(
+  self,
+  events: [u8],
+  from: Int,
+  edit places: Places,
+  to: Int,
+  edit strays: Row,
+) {
+  require 0 <= from <= events.size - step_size, 0 <= to <= step_pairs
+  claim @has_places(events[from..from + step_size], places, to, step_pairs)
+  claim every k in 0..places.size { to <= k < to + step_pairs or places[k] == (old places)[k] }
+  claim has_any(strays) == (has_any(old strays) or @marks_any(events[from..from + step_size]))
+
+  for lane in 0..step_size by row_size {
+    store_places(@slots_of(row_at(events, from + lane), edit strays), edit places, to + lane / 2)
+  }
 }
 
 inline fn row_at(events: [u8], at: Int) -> Row {
   require 0 <= at <= events.size - row_size
+  claim every k in 0..row_size { result[k] == events[at + k] }
 
   var row: Row = [0; row_size]
   for k in 0..row_size { row[k] = events[at + k] }
@@ -211,6 +268,8 @@ fn alternating_weights() -> [i8; row_size] {
 
 inline fn store_places(slots: SlotRow, edit places: Places, at: Int) {
   require 0 <= at <= places.size - row_size / 2
+  claim every k in 0..row_size / 2 { places[at + k] == place_of(slots[2 * k], slots[2 * k + 1]) }
+  claim every k in 0..places.size { at <= k < at + row_size / 2 or places[k] == (old places)[k] }
 
   var row: [Place; row_size / 2] = [0; row_size / 2]
   for k in 0..row_size / 2 {
@@ -226,9 +285,14 @@ inline fn store_places(slots: SlotRow, edit places: Places, at: Int) {
 
 inline fn PairTables.advance(self, ends: StateMap, places: Places, at: Int) -> StateMap {
   require 0 <= at <= step_pairs
+  claim every start: State {
+    result[start] == @follow(ends[start], places, at, step_pairs)
+  }
 
   var later = ends
   for k in 0..step_pairs / 2 {
+    invariant every start: State { later[start] == @follow(ends[start], places, at, 2 * k) }
+
     // Composing two tables first halves the chain of shuffles that wait for each other.
     later = compose(later, compose(@map_at(places[at + 2 * k]), @map_at(places[at + 2 * k + 1])))
   }
@@ -237,6 +301,8 @@ inline fn PairTables.advance(self, ends: StateMap, places: Places, at: Int) -> S
 }
 
 inline fn PairTables.map_at(self, place: Place) -> StateMap {
+  claim every state: State { result[state] == @maps[place * place_unit + state] }
+
   var map = unchanged
   for state in 0..max_states { map[state] = @maps[Int(place) * place_unit + state] }
   map

@@ -27,28 +27,47 @@ fn assign_slots(tables: [StateMap; 256], broken: State) -> (Slots, Owners)? {
   assign_window(tables, broken) else assign_groups(tables, broken)
 }
 
-// This is none for a byte that's treated as a stray.
-spec fn Slots.slot_of(self, event: u8) -> Int? {
+spec fn Slots.slot_of(self, event: u8) -> Slot {
   match self {
-    :window(window) => Int(window.slot_of(event))
+    :window(window) => window.slot_of(event)
     :groups(groups) => groups.slot_of(event)
   }
 }
 
-// Each event owns its slot. A stray either has no slot, or has one that nothing owns.
+// A marked byte is treated as a stray, whatever its slot is.
+spec fn Slots.is_marked(self, event: u8) -> Bool {
+  self is :groups(groups) and groups.is_marked(event)
+}
+
+spec fn Slots.marks_any(self, events: [u8]) -> Bool {
+  any event in events { @is_marked(event) }
+}
+
+// Each event owns its slot. A stray is either marked, or has a slot that nothing owns.
 spec fn Slots.fit(self, owners: Owners, tables: [StateMap; 256], broken: State) -> Bool {
-  every event in 0..256 {
-    if @slot_of(u8(event)) is some(slot) {
-      0 <= slot < blank_slot
-        and if owners[slot] is some(owner) {
-          owner == event
-        } else {
-          is_stray(tables[event], broken)
-        }
-    } else {
-      is_stray(tables[event], broken)
-    }
+  every event: u8 {
+    @slot_of(event) < blank_slot
+      and if not @is_marked(event) and owners[@slot_of(event)] is some(owner) {
+        owner == event
+      } else {
+        is_stray(tables[event], broken)
+      }
   }
+}
+
+// Returns the events' slots, and sets a bit in `strays` for any that's marked.
+inline fn Slots.slots_of(self, events: Row, edit strays: Row) -> SlotRow {
+  claim every k in 0..row_size { result[k] == @slot_of(events[k]) }
+  claim has_any(strays) == (has_any(old strays) or @marks_any(events))
+
+  match self {
+    :window(window) => window.slots_of(events)
+    :groups(groups) => groups.slots_of(events, edit strays)
+  }
+}
+
+spec fn has_any(strays: Row) -> Bool {
+  any k in 0..row_size { strays[k] != 0 }
 }
 
 // For events that are close together, as when they're numbered. The bytes from `first` on take the
@@ -107,10 +126,7 @@ spec fn Groups.is_marked(self, event: u8) -> Bool {
   (marks & group_bits[event >> 4]) != 0
 }
 
-spec fn Groups.slot_of(self, event: u8) -> Int? {
-  if @is_marked(event) { return none }
-  Int(event & 15) + @offsets[event >> 4]
-}
+spec fn Groups.slot_of(self, event: u8) -> Slot { (event & 15) + @offsets[event >> 4] }
 
 inline fn Groups.mark(edit self, stray: u8) {
   claim every byte: u8 {
@@ -202,8 +218,12 @@ fn first_fit(owners: Owners, group: [u8]) -> Offset? {
   none
 }
 
-// Returns the events' slots, and sets a bit in `strays` for any that's a stray.
 inline fn Groups.slots_of(self, events: Row, edit strays: Row) -> SlotRow {
+  claim every k in 0..row_size { result[k] == @slot_of(events[k]) }
+  claim every k in 0..row_size {
+    (strays[k] != 0) == ((old strays)[k] != 0 or @is_marked(events[k]))
+  }
+
   var groups: Row = [0; row_size], flipped: Row = [0; row_size]
   for k in 0..row_size { groups[k] = events[k] >> 4 }
   for k in 0..row_size { flipped[k] = events[k] ^ 128 }

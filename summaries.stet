@@ -49,9 +49,16 @@ fn Rules.map_of_parts(self, events: [u8], size: Size) -> StateMap {
 
 // Returns the state that `events` lead to from each state, on one thread.
 fn Rules.map_of(self, events: [u8]) -> StateMap {
-  tested claim is_map_of(@tables, result, events)
+  claim is_map_of(@tables, result, events)
 
   if events.size >= step_size and @pairs is some(pairs) {
+    prove every start: State {
+      state_after(@tables, start, events)
+        == if pairs.slots.marks_any(events) { @broken } else { pairs.state_after(start, events) }
+    } by {
+      slots_follow_reader(self, pairs, start, events)
+    }
+
     return pairs.run_from_every_state(@broken, events)
   }
 
