@@ -46,8 +46,9 @@ pub fn any_log(edit rng: random.Rng, size: Size) -> List<u8> {
 }
 
 // Each event shuffles the fifteen unbroken states, so that no run ever forgets where it started,
-// and a dropped or misplaced event shows in the final state. A few moves are then left out.
-pub fn any_sport_of(edit rng: random.Rng, alphabet: [u8]) -> Sport {
+// and a dropped or misplaced event shows in the final state. A few moves may then be left out,
+// which soon breaks every state in a long log.
+pub fn any_sport_of(edit rng: random.Rng, alphabet: [u8], max_left_out: Size = 2) -> Sport {
   var states = List<State>.filled_by(16, state => State(state))
   rng.shuffle(edit states)
   broken = states.remove(0)
@@ -59,7 +60,7 @@ pub fn any_sport_of(edit rng: random.Rng, alphabet: [u8]) -> Sport {
     for at, from in states { moves.push(Move { from, event, to: targets[at] }) }
   }
 
-  for _ in 0..rng.below(3) { _ = moves.remove(rng.below(moves.size)) }
+  for _ in 0..rng.below(max_left_out + 1) { _ = moves.remove(rng.below(moves.size)) }
   Sport { start: states[0], broken, moves }
 }
 

@@ -9,8 +9,8 @@ pub type Summary { ends: StateMap, pub readonly size: Size }
 // Runs a chunk from every state. That needs nothing from the rest of the log, so chunks can be
 // summarized in any order, on any thread. A large one is shared with any cores that are idle.
 pub fn Rules.summarize(self, chunk: [u8]) -> Summary {
-  tested claim result.size == chunk.size and is_map_of(@tables, result.ends, chunk)
-  tested claim every start: State { result.end_from(start) == state_after(@tables, start, chunk) }
+  claim result.size == chunk.size and is_map_of(@tables, result.ends, chunk)
+  claim every start: State { result.end_from(start) == state_after(@tables, start, chunk) }
 
   ends = if chunk.size <= max_unshared_size {
     @map_of(chunk)
@@ -30,21 +30,29 @@ const part_size = 32 * 1024
 // However long the chunk is, no more than this many maps are held at once.
 const max_held_maps = 512
 
-// Returns the state that `events` lead to from each state, by running parts of `size` events on all
-// cores.
-fn Rules.map_of_parts(self, events: [u8], size: Size) -> StateMap {
-  require size > 0
-  tested claim is_map_of(@tables, result, events)
+// Returns the state that `events` lead to from each state, by running parts of at least `min_size`
+// events on all cores.
+fn Rules.map_of_parts(self, events: [u8], min_size: Size) -> StateMap {
+  require min_size > 0
+  claim is_map_of(@tables, result, events)
 
-  parallel.fold(
+  size = max(min_size, events.size.ceil_div(max_held_maps))
+  maps = parallel.filled_by(
     events.size.ceil_div(size),
-    max_held_maps,
-    unchanged,
-    (edit ends, k) => {
-      ends = compose(ends, @map_of(events[k * size..].first_items(size)))
-    },
-    (edit ends, take later) => { ends = compose(ends, later) },
+    k => @map_of(events[k * size..].first_items(size)),
   )
+
+  var ends = unchanged
+  prove every state in 0..max_states { unchanged[state] == state }
+  for k, map in maps {
+    // `ends` covers the parts before this one.
+    invariant is_map_of(@tables, ends, events.first_items(k * size))
+
+    proof maps_compose(@tables, ends, map, events, 0, k * size, min((k + 1) * size, events.size))
+    ends = compose(ends, map)
+  }
+
+  ends
 }
 
 // Returns the state that `events` lead to from each state, on one thread.

@@ -1,5 +1,5 @@
 import random
-import ./model { any_log, any_sport }
+import ./model { any_log, any_log_of, any_sport, any_sport_of }
 
 test "a summary has the plain reader's end for every start" (seed: u32, size: u8) {
   var rng = random.new(seed)
@@ -110,6 +110,17 @@ test "a chunk that's run in parts has the plain reader's end for every start" (
   chunk = any_log(edit rng, size)
 
   ends = Rules.new(sport.start, sport.broken, sport.moves).map_of_parts(chunk, Int(part) + 1)
+  for start in 0..16 { expect ends[start] == sport.state_after(State(start), chunk) }
+}
+
+test "a chunk that would have too many parts is run in larger ones" {
+  var rng = random.new(1)
+  sport = any_sport_of(edit rng, "abcd", max_left_out: 0)
+  chunk =
+    any_log_of(edit rng, "abcd", each(max_held_maps, max_held_maps + 1, 3 * max_held_maps - 1))
+
+  ends = Rules.new(sport.start, sport.broken, sport.moves).map_of_parts(chunk, 1)
+  expect ends.any(end => end != sport.broken)
   for start in 0..16 { expect ends[start] == sport.state_after(State(start), chunk) }
 }
 
