@@ -41,8 +41,6 @@ spec fn Rules.is_verdict(self, log: [u8], verdict: Verdict) -> Bool {
   }
 }
 
-// No proof uses the next two lemmas while the claims on `check` and `locate` are only tested.
-
 // A reader that isn't broken now never was.
 proof fn never_was_broken(rules: Rules, log: [u8], count: Int) {
   require 0 <= count <= log.size, rules.state_at(log, count) != rules.broken

@@ -169,11 +169,11 @@ const block_size = 1024
 // Finds the log's earliest impossible event, by a second pass through the one chunk that holds it.
 // Fails if `chunk` has the wrong size, or breaks no rule.
 pub fn Rules.locate(self, bad: BadChunk, chunk: [u8]) -> Violation fails WrongChunk {
-  tested claim if bad.entry != @broken {
+  claim if bad.entry != @broken {
     succeeds == (chunk.size == bad.size and state_after(@tables, bad.entry, chunk) == @broken)
   }
 
-  tested claim if succeeds and bad.entry != @broken {
+  claim if succeeds and bad.entry != @broken {
     0 <= result.position - bad.offset < chunk.size
       and result.event == chunk[result.position - bad.offset]
       and result.state == state_after(@tables, bad.entry, chunk[..result.position - bad.offset])
@@ -186,15 +186,25 @@ pub fn Rules.locate(self, bad: BadChunk, chunk: [u8]) -> Violation fails WrongCh
   // The vector code passes over the blocks that break no rule, and the rest are read one at a time.
   var state = bad.entry, from: Size = 0
   while chunk.size - from > block_size {
+    // `state` covers the events before `from`, none of which broke a rule.
+    invariant from <= chunk.size and state == state_after(@tables, bad.entry, chunk[..from])
+    invariant state != @broken or bad.entry == @broken
+
     end = @map_of(chunk[from..from + block_size])[state]
+    proof resumes_at(@tables, bad.entry, chunk[..from + block_size], from)
     if end == @broken { break }
     state = end
     from += block_size
   }
 
   for at in from..chunk.size {
+    invariant state == state_after(@tables, bad.entry, chunk[..at])
+    invariant state != @broken or bad.entry == @broken
+
     event = chunk[at]
     next = @next(state, event)
+    proof stays_broken(self, chunk[at + 1..])
+    proof resumes_at(@tables, bad.entry, chunk, at + 1)
     if next == @broken { return Violation { position: bad.offset + at, event, state } }
     state = next
   }
