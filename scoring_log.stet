@@ -20,12 +20,13 @@ pub type Verdict = possible(State) | impossible(Violation)
 
 // Checks a whole log, on all cores.
 pub fn Rules.check(self, log: [u8]) -> Verdict {
-  tested claim @is_verdict(log, result)
-  tested claim never panics
+  claim @is_verdict(log, result)
+  claim never panics
 
   // A short log, such as one game, needs no threads and no lists, unless it turns out to be bad.
   if log.size <= max_unshared_size {
     end = @map_of(log)[@start]
+    proof if end != @broken { never_was_broken(self, log, log.size) }
     if end != @broken { return :possible(end) }
   }
 
@@ -40,23 +41,40 @@ pub fn Rules.check(self, log: [u8]) -> Verdict {
 fn Rules.check_chunks(self, log: [u8], bounds: [Int], batch_size: Size) -> Verdict {
   require batch_size > 0
   proved require are_bounds(bounds, log.size)
-  tested claim @is_verdict(log, result)
-  tested claim never panics
+  claim @is_verdict(log, result)
+  claim never panics
 
   var state = @start
   for first in 0..bounds.size - 1 by batch_size {
+    // `state` covers the batches before this one, none of which broke a rule.
+    invariant state == @state_at(log, bounds[min(first, bounds.size - 1)]) and state != @broken
+
     batch = bounds[first..].first_items(batch_size + 1)
     summaries = parallel.filled_by(batch.size - 1, k => @summarize(log[batch[k]..batch[k + 1]]))
+    prove are_summaries(self, log, batch, summaries)
+    prove every count in 0..=summaries.size {
+      summaries[..count].sum(summary => summary.size) <= log.size
+    } by {
+      summaries_follow_reader(self, log, batch, summaries, count)
+    }
+
     match @join_from(state, summaries) {
-      :possible(end) => state = end
+      :possible(end) => {
+        proof summaries_follow_reader(self, log, batch, summaries, summaries.size)
+        state = end
+      }
       :impossible_in(bad) => {
         chunk = log[batch[bad.index]..batch[bad.index + 1]]
+        proof summaries_follow_reader(self, log, batch, summaries, bad.index)
         found = @locate(bad, chunk) catch _ { panic("a chunk disagrees with its own summary") }
+        proof resumes_at(@tables, @start, log[..batch[0] + found.position], batch[bad.index])
+        proof never_was_broken(self, log, batch[0] + found.position)
         return :impossible(Violation { ..found, position: batch[0] + found.position })
       }
     }
   }
 
+  proof never_was_broken(self, log, log.size)
   :possible(state)
 }
 
@@ -68,17 +86,18 @@ spec fn are_bounds(bounds: [Int], size: Int) -> Bool {
     and every k in 0..bounds.size - 1 { 0 <= bounds[k] <= bounds[k + 1] <= size }
 }
 
+// The summaries of some neighboring chunks, which may be just a part of the log.
 spec fn are_summaries(rules: Rules, log: [u8], bounds: [Int], summaries: [Summary]) -> Bool {
-  are_bounds(bounds, log.size)
-    and summaries.size == bounds.size - 1
+  summaries.size == bounds.size - 1
+    and 0 <= bounds[0] <= log.size
     and every k in 0..summaries.size {
-      summaries[k].size == bounds[k + 1] - bounds[k]
+      0 <= bounds[k] <= bounds[k + 1] <= log.size
+        and summaries[k].size == bounds[k + 1] - bounds[k]
         and is_map_of(rules.tables, summaries[k].ends, log[bounds[k]..bounds[k + 1]])
     }
 }
 
-// Following the first `count` summaries leads to where the plain reader is after their chunks. No
-// proof uses this while the claims on `check_chunks` are only tested.
+// Following the first `count` summaries leads to where the plain reader is after their chunks.
 proof fn summaries_follow_reader(
   rules: Rules,
   log: [u8],
@@ -88,8 +107,9 @@ proof fn summaries_follow_reader(
 ) {
   require are_summaries(rules, log, bounds, summaries), 0 <= count <= summaries.size
 
-  claim summaries[..count].sum(summary => summary.size) == bounds[count]
-  claim state_through(rules.start, summaries[..count]) == rules.state_at(log, bounds[count])
+  claim summaries[..count].sum(summary => summary.size) == bounds[count] - bounds[0]
+  claim state_through(rules.state_at(log, bounds[0]), summaries[..count])
+    == rules.state_at(log, bounds[count])
 
   if count > 0 {
     summaries_follow_reader(rules, log, bounds, summaries, count - 1)
