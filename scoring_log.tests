@@ -14,6 +14,7 @@ test "the verdict is the plain reader's, wherever the log is cut" (
 
   rules = Rules.new(sport.start, sport.broken, sport.moves)
   expect rules.check_chunks(log, bounds, batch_size % 5 + 1) == sport.read(log)
+  expect rules.check_in_pieces(log, bounds) == sport.read(log)
   expect rules.check(log) == sport.read(log)
 }
 
