@@ -8,6 +8,7 @@ fn Rules.check_in_pieces(self, log: [u8], bounds: [Int]) -> Verdict fails WrongC
   proved require are_bounds(bounds, log.size)
   claim succeeds and @is_verdict(log, result)
   claim never panics
+  claim terminates
 
   pieces = List.filled_by(bounds.size - 1, k => log[bounds[k]..bounds[k + 1]])
   summaries = pieces.map(piece => @summarize(piece))

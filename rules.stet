@@ -46,6 +46,8 @@ pub fn Rules.new(start: State, broken: State, moves: [Move]) -> Rules fails BadR
   claim succeeds == (start != broken and are_consistent(broken, moves))
   claim if succeeds { result.start == start and result.broken == broken }
   claim if succeeds { has_just(result.tables, broken, moves) }
+  claim never panics
+  claim terminates
 
   if start == broken { fail :starts_broken }
 

@@ -22,6 +22,7 @@ pub type Verdict = possible(State) | impossible(Violation)
 pub fn Rules.check(self, log: [u8]) -> Verdict {
   claim @is_verdict(log, result)
   claim never panics
+  claim terminates
 
   // A short log, such as one game, needs no threads and no lists, unless it turns out to be bad.
   if log.size <= max_unshared_size {

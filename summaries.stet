@@ -11,6 +11,7 @@ pub type Summary { ends: StateMap, pub readonly size: Size }
 pub fn Rules.summarize(self, chunk: [u8]) -> Summary {
   claim result.size == chunk.size and is_map_of(@tables, result.ends, chunk)
   claim every start: State { result.end_from(start) == state_after(@tables, start, chunk) }
+  claim never panics
 
   ends = if chunk.size <= max_unshared_size {
     @map_of(chunk)
@@ -58,6 +59,7 @@ fn Rules.map_of_parts(self, events: [u8], min_size: Size) -> StateMap {
 // Returns the state that `events` lead to from each state, on one thread.
 fn Rules.map_of(self, events: [u8]) -> StateMap {
   claim is_map_of(@tables, result, events)
+  claim never allocates
 
   if events.size >= step_size and @pairs is some(pairs) {
     prove every start: State {
