@@ -1,5 +1,6 @@
 import random
 import ./model { any_alphabet, any_log_of, any_sport_of }
+import ./stress/alphabets { Alphabet, Lookup }
 
 test "a summary is the plain reader's, whichever bytes the sport uses" (
   seed: u32,
@@ -35,7 +36,7 @@ fn scattered_bytes(seed: Int) -> List<u8> {
   copy bytes[..36]
 }
 
-fn alphabets() -> List<List<u8>> {
+fn three_dozens() -> List<List<u8>> {
   [
     List.filled_by(36, byte => u8(byte)),
     List.filled_by(36, byte => u8(255 - byte)),
@@ -47,7 +48,7 @@ fn alphabets() -> List<List<u8>> {
 }
 
 test "sports with three dozen kinds of event get tables for pairs" {
-  for alphabet in alphabets() { expect adder(alphabet).pairs is not none }
+  for alphabet in three_dozens() { expect adder(alphabet).pairs is not none }
   for seed in 0..100 { expect adder(scattered_bytes(seed)).pairs is not none }
 }
 
@@ -57,12 +58,23 @@ test "events that are close enough together get a window" {
   expect adder([u8(first), u8(first + outside_slot)]).pairs?.slots is some(:groups(_))
 }
 
+test "each sport of the stress test gets the lookup that it's there for" {
+  alphabet = each(Alphabet.all)
+  lookup: Lookup = match adder(alphabet.events()).pairs?.slots {
+    some(:window(_)) => :window
+    some(:groups(_)) => :groups
+    none => :no_pairs
+  }
+
+  expect lookup == alphabet.lookup
+}
+
 test "a sport may allow nothing at all" {
   expect adder([]).summarize([u8(0); step_size]).ends.all(end => end == 15)
 }
 
 test "each event counts once, in a run of any size" {
-  alphabet = each(alphabets())
+  alphabet = each(three_dozens())
   rules = adder(alphabet)
   var chunk = List<u8>(), total = 0
   for size in 0..4 * step_size {
@@ -73,7 +85,7 @@ test "each event counts once, in a run of any size" {
 }
 
 test "a byte that's no event breaks every state, and no other byte does" {
-  alphabet = each(alphabets())
+  alphabet = each(three_dozens())
   rules = adder(alphabet)
   for byte in 0..256 {
     var chunk = List.filled(step_size + 7, alphabet[0])
@@ -88,7 +100,7 @@ test "a byte that's no event breaks every state, and no other byte does" {
 }
 
 test "a byte that's no event is noticed at every place in a run" {
-  alphabet = each(alphabets())
+  alphabet = each(three_dozens())
   rules = adder(alphabet)
   size = each(step_size, 2 * step_size + 5)
   expect not alphabet.has(128)

@@ -6,17 +6,21 @@ import random
 import scoring_log { Move, Rules, State, Verdict, Violation }
 import /demo/football { Event }
 import /demo/games
+import ./alphabets { Alphabet }
 
 const log_size = 300_000_000
+
+// This is a little more than `check` takes in one batch.
+const smaller_log_size = 40_000_000
 const start: State = 0
 const broken: State = 15
 
 // This has its own table, so it shares nothing with the package but the moves.
-fn read_plainly(moves: [Move], log: [u8]) -> Verdict {
+fn read_plainly(moves: [Move], log: [u8], from: State = start) -> Verdict {
   var next = [[broken; 256]; 16]
   for move in moves { next[move.from][move.event] = move.to }
 
-  var state = start
+  var state = from
   for position, event in log {
     if next[state][event] == broken { return :impossible(Violation { position, event, state }) }
     state = next[state][event]
@@ -66,27 +70,73 @@ fn compare_football(edit rng: random.Rng) {
   }
 }
 
+// A verdict only shows where one start leads, so this looks at all sixteen lanes of a summary.
+fn compare_every_start(moves: [Move], chunk: [u8]) {
+  summary = Rules.new(start, broken, moves).summarize(chunk)
+  for lane in 0..16 {
+    from = State(lane)
+    plain = if read_plainly(moves, chunk, from) is :possible(end) { end } else { broken }
+    if summary.end_from(from) != plain {
+      panic("from {from}, {chunk} leads to {plain}, but the package says {summary.end_from(from)}")
+    }
+  }
+}
+
 // Football soon forgets what state it started in. Here every event shuffles the states, so one
 // wrong lookup anywhere shows in the final state.
-fn compare_shuffles(alphabet: [u8], edit rng: random.Rng) {
+fn compare_shuffles(alphabet: [u8], size: Size, edit rng: random.Rng) {
   var moves = List<Move>(), targets = List<State>.filled_by(15, state => State(state))
   for event in alphabet {
     rng.shuffle(edit targets)
     for from, to in targets { moves.push(Move { from: State(from), event, to }) }
   }
 
-  var log = rng.bytes(log_size)
+  var log = rng.bytes(size)
   for edit byte in log { byte = alphabet[Int(byte) * alphabet.size / 256] }
   compare(moves, log, edit rng, first_bad: none)
-  for size in 0..200 { compare(moves, log[..size], edit rng, first_bad: none) }
+  for short in 0..200 {
+    compare(moves, log[..short], edit rng, first_bad: none)
+    compare_every_start(moves, log[short..2 * short])
+  }
 
+  compare_strays(moves, alphabet, log, edit rng)
+  compare_banned_events(moves, alphabet, log, edit rng)
+}
+
+// Plants bytes that aren't events.
+fn compare_strays(moves: [Move], alphabet: [u8], log: [u8], edit rng: random.Rng) {
   for byte in 0..256 {
-    if alphabet.has(u8(byte)) { continue }
+    stray = u8(byte)
+    if alphabet.has(stray) { continue }
 
-    var game = copy log[..rng.between(1, 2000)]
-    position = rng.below(game.size)
-    game[position] = u8(byte)
-    compare(moves, game, edit rng, first_bad: position)
+    game = log[..rng.between(1, 2000)]
+    compare_planted(moves, game, rng.below(game.size), stray, edit rng)
+
+    // The nearest strays go in every lane of a padded step and a whole one.
+    if stray == alphabet[0] -% 1 or stray == alphabet[alphabet.size - 1] +% 1 {
+      for position in 0..127 {
+        compare_planted(moves, log[..127], position, stray, edit rng)
+      }
+    }
+  }
+}
+
+fn compare_planted(moves: [Move], log: [u8], position: Int, stray: u8, edit rng: random.Rng) {
+  var game = copy log
+  game[position] = stray
+  compare(moves, game, edit rng, first_bad: position)
+}
+
+// Takes out one move at a time, so that each event is impossible in just one state.
+fn compare_banned_events(moves: [Move], alphabet: [u8], log: [u8], edit rng: random.Rng) {
+  before = log[..1500]
+  :possible(state) = read_plainly(moves, before) else panic("the log should be good")
+  for event in alphabet {
+    game = concat([before, [event], log[..500]])
+    fewer = moves.filter(move => move.from != state or move.event != event)
+    :impossible(violation) = read_plainly(fewer, game) else panic("the game should be bad")
+    compare(fewer, game, edit rng, first_bad: violation.position)
+    compare_every_start(fewer, game[1450..1550])
   }
 }
 
@@ -95,9 +145,14 @@ fn main() {
   compare_football(edit rng)
 
   // How a sport's events are looked up depends on how many there are, and how they're spread.
-  var bytes = List.filled_by(256, byte => u8(byte))
-  compare_shuffles(bytes, edit rng)
-  compare_shuffles(bytes[110..146], edit rng)
+  for alphabet in Alphabet.all {
+    Console.print(alphabet.name)
+    size = if alphabet is :in_middle | :every_byte { log_size } else { smaller_log_size }
+    compare_shuffles(alphabet.events(), size, edit rng)
+  }
+
+  Console.print("scattered")
+  var bytes = Alphabet.every_byte.events()
   rng.shuffle(edit bytes)
-  compare_shuffles(bytes[..36], edit rng)
+  compare_shuffles(bytes[..36], log_size, edit rng)
 }
