@@ -32,6 +32,15 @@ test "two moves can't disagree, even if one of them leads to the broken state" {
   expect Rules.new(0, 9, [other, kick_off]) fails BadRules.conflict(other, kick_off)
 }
 
+test "the first fault in the list is the one reported" {
+  pardon = Move { from: 9, event: 'k', to: 1 }
+  other = Move { ..kick_off, to: 2 }
+  third = Move { ..kick_off, to: 3 }
+  expect Rules.new(0, 9, [kick_off, pardon, other]) fails BadRules.leaves_broken(pardon)
+  expect Rules.new(0, 9, [kick_off, other, pardon]) fails BadRules.conflict(kick_off, other)
+  expect Rules.new(0, 9, [kick_off, other, third]) fails BadRules.conflict(kick_off, other)
+}
+
 test "a refusal says what's wrong" {
   conflict = BadRules.conflict(kick_off, Move { ..kick_off, to: 2 })
   expect "{conflict}" == "in state 0, event 107 leads to both 1 and 2"

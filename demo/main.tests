@@ -1,3 +1,5 @@
+import server/scenarios { CommandResult, run_command }
+
 fn verdict_on(log: Str) -> Text { describe(football.rules().check(log)) }
 
 test "a game may end after two halves, after extra time or in a shoot-out" {
@@ -14,4 +16,14 @@ test "an impossible event is named, with its place" {
   expect verdict_on("(kGG") == "impossible at byte 3: a goal before a kick-off in the first half"
   expect verdict_on("(kp)") == "impossible at byte 3: the final whistle in the first half"
   expect verdict_on("(k?") == "impossible at byte 2: an unknown event in the first half"
+}
+
+test "it exits with 1 if any file is bad or can't be read" with scenarios {
+  scenarios.run(main, autostart: false, files: [("good", "(k|k)"), ("bad", "(k|k)G")], () => {
+    good = "good is possible, and it ends after the final whistle\n"
+    bad = "bad is impossible at byte 5: a goal after the final whistle\n"
+    expect run_command("good") == CommandResult { stdout: good }
+    expect run_command("bad good") == CommandResult { exit_code: 1, stdout: bad + good }
+    expect run_command("missing").exit_code == 1
+  })
 }
