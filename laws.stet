@@ -45,8 +45,6 @@ pub proof fn merging_undoes_a_cut(rules: Rules, log: [u8], cut: Size) {
   prove every start: State {
     state_after(rules.tables, start, log)
       == state_after(rules.tables, state_after(rules.tables, start, log[..cut]), log[cut..])
-  } by {
-    resumes_at(rules.tables, start, log, cut)
   }
 }
 
@@ -71,6 +69,8 @@ pub proof fn the_right_event_is_blamed(rules: Rules, log: [u8]) {
   if rules.check(log) is :impossible(found) {
     at = found.position
     verdict_of_prefix(rules, log, at, rules.check(log), rules.check(log[..at]))
+
+    // The same goes for the log that ends with that event.
     verdict_of_prefix(rules, log, at + 1, rules.check(log), rules.check(log[..at + 1]))
   }
 }
@@ -87,13 +87,5 @@ proof fn verdict_of_prefix(rules: Rules, log: [u8], size: Int, whole: Verdict, p
 
   prove every count in 0..=size {
     rules.state_at(log[..size], count) == rules.state_at(log, count)
-  }
-
-  if whole is :impossible(found) and found.position < size {
-    prove rules.state_at(log[..size], found.position + 1) == rules.broken
-  }
-
-  if prefix is :impossible(found) {
-    prove rules.state_at(log, found.position + 1) == rules.broken
   }
 }

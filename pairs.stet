@@ -37,16 +37,6 @@ simd fn PairTables.of(tables: [StateMap; 256], broken: State) -> PairTables? {
   singles[blank_slot] = unchanged
   for slot, owner in owners {
     invariant singles[blank_slot] == unchanged
-    invariant every other in 0..blank_slot {
-      singles[other]
-        == if other < slot and owners[other] is some(event) {
-          tables[event]
-        } else {
-          [broken; max_states]
-        }
-    }
-
-    invariant every other: Slot { used.has(other) or is_stray(singles[other], broken) }
 
     if owner is some(event) {
       singles[slot] = tables[event]
@@ -68,12 +58,8 @@ inline fn compose_pairs(singles: SlotMaps, used: [Slot], broken: State) -> PairM
 
   var maps: PairMaps = [broken; pair_table_size]
   for row, first in used {
-    invariant every a: Slot, b: Slot, start: State {
-      end_of_pair(maps, start, a, b) == singles[b][singles[a][start]]
-        or (end_of_pair(maps, start, a, b) == broken and not (used[..row].has(a) and used.has(b)))
-    }
-
     for column, second in used {
+      // A pair is right already, or else it hasn't been written, and so breaks every state.
       invariant every a: Slot, b: Slot, start: State {
         end_of_pair(maps, start, a, b) == singles[b][singles[a][start]]
           or (end_of_pair(maps, start, a, b) == broken
@@ -183,16 +169,20 @@ inline fn PairTables.run(self, slots: Slots, events: [u8], edit strays: Row) -> 
 
   var ends = unchanged, latest = 0, at = Int(head_size)
   spec var done = 0
-  prove every state in 0..max_states { unchanged[state] == state }
   while at <= events.size - step_size {
     // The two halves of `places` take turns.
     invariant latest == 0 or latest == step_pairs
-    invariant 0 <= done < at <= events.size and at <= done + step_size
+
+    // Only whole steps are left.
     invariant (events.size - at) % step_size == 0
 
-    // `ends` covers the events before `done`, and the latest places cover the step from there.
+    // `ends` covers the events before `done`.
     invariant every start: State { ends[start] == @state_after(start, events[..done]) }
+
+    // The latest places cover the step from there.
     invariant slots.has_places(events[done..at], places, latest, step_pairs)
+
+    // The first step looks for strays in all of its lanes, even those that it then blanks.
     invariant has_any(strays) == slots.marks_any(events[..max(at, step_size)])
 
     // This looks past the end of `events` too, where a caller's next game usually is.
@@ -201,14 +191,12 @@ inline fn PairTables.run(self, slots: Slots, events: [u8], edit strays: Row) -> 
     latest ^= step_pairs
     slots.place_step(events, at, edit places, latest, edit strays)
 
-    prove slots.has_places(events[done..at], places, ready, step_pairs)
     proof places_follow_events(self, events, done, at, places, ready)
     ends = @advance(ends, places, ready)
     spec done = at
     at += step_size
   }
 
-  prove at == events.size
   proof places_follow_events(self, events, done, at, places, latest)
   @advance(ends, places, latest)
 }
@@ -291,6 +279,7 @@ inline fn PairTables.advance(self, ends: StateMap, places: Places, at: Int) -> S
 
   var later = ends
   for k in 0..step_pairs / 2 {
+    // `later` covers the places before these two.
     invariant every start: State { later[start] == @follow(ends[start], places, at, 2 * k) }
 
     // Composing two tables first halves the chain of shuffles that wait for each other.

@@ -89,6 +89,7 @@ fn assign_window(tables: [StateMap; 256], broken: State) -> (Slots, Owners)? {
       if owners[slot] is some(owner) { slot != outside_slot and window.slot_of(owner) == slot }
     }
 
+    // Each event so far owns its slot.
     invariant every done in 0..event {
       is_stray(tables[done], broken) or owners[window.slot_of(u8(done))] == u8(done)
     }
@@ -146,13 +147,9 @@ fn assign_groups(tables: [StateMap; 256], broken: State) -> (Slots, Owners)? {
   var layout = Groups { offsets: [0; 16], low_strays: [0; 16], high_strays: [0; 16] }
   var groups = List.filled(16, List<u8>())
   for event, map in tables {
+    // Each byte so far is marked if it's a stray, and is in its group if it isn't.
     invariant every byte: u8 {
       layout.is_marked(byte) == (byte < event and is_stray(tables[byte], broken))
-    }
-
-    invariant groups.size == 16
-    invariant every top in 0..16 {
-      every byte in groups[top] { byte >> 4 == top }
     }
 
     invariant every byte: u8 {
@@ -180,7 +177,6 @@ fn overlap(groups: [List<u8>]) -> ([Offset; 16], Owners)? {
   // The largest groups are the hardest to fit, so they go first.
   var order = group_numbers
   order.sort_by(top => -groups[top].size)
-  prove every top in 0..16 { group_numbers[top] == top and order.has(u8(top)) }
 
   var offsets: [Offset; 16] = [0; 16], owners: Owners = [none; blank_slot]
   for at, top in order {
@@ -188,10 +184,8 @@ fn overlap(groups: [List<u8>]) -> ([Offset; 16], Owners)? {
 
     offset = try first_fit(owners, groups[top])
     offsets[top] = offset
-    spec before = owners
     for k, event in groups[top] {
       invariant owns_slots(groups[top][..k], offset, owners)
-      invariant every slot in 0..blank_slot { before[slot] is none or owners[slot] == before[slot] }
 
       owners[offset + (event & 15)] = event
     }

@@ -44,7 +44,6 @@ fn Rules.map_of_parts(self, events: [u8], min_size: Size) -> StateMap {
   )
 
   var ends = unchanged
-  prove every state in 0..max_states { unchanged[state] == state }
   for k, map in maps {
     // `ends` covers the parts before this one.
     invariant is_map_of(@tables, ends, events.first_items(k * size))
