@@ -85,17 +85,24 @@ A shuffle takes two events at once if the sport's events fit in 62 slots. They a
 The shuffle is only used in an optimized build, and on x86-64 it takes AVX2.
 
 ## What's proved
-The plain reader here takes one event at a time, and is in plain_reader.stet.
+These hold for every sport and every log, whether a shuffle takes one event or two. The plain reader here takes one event at a time, and is in plain_reader.stet. The claims about several calls together are in laws.stet.
 - Rules allow just the moves that were declared, and are refused in just the three cases above. `next` takes an event as the plain reader does, and no event leads out of the broken state.
-- `join` follows its summaries from the start state, and gives the final state or the first chunk that ends in the broken one. `then` applies one summary after the other.
-- The loop that takes one event at a time gives the plain reader's end state for each of the sixteen starts. Only runs of under 64 events, and sports with too many events for pairs, use it.
+- `check` gives the plain reader's verdict: the final state of a good log, or the position, the event and the state of a bad log's earliest impossible event.
+- So do `summarize`, `join` and `locate` when they're used together as above, wherever the log is cut, even into empty pieces. `locate` never fails there.
+- A log is good up to the event that `check` reports, and bad with it. Nothing that's added after that event changes the verdict.
+- A summary has its chunk's size, and the plain reader's end state for each of the sixteen starts. Merging the summaries of two neighboring chunks with `then` gives the summary of both.
+- Given a bad chunk from `join`, `locate` fails just if the events have the wrong size or break no rule.
+- `Rules.new`, `check` and the three calls used together always end, and never panic. The vector loops allocate nothing.
+
+### Where the proofs stop
+- They're about the source. They trust the compiler, with its vector instructions, and Stet's own libraries, and they suppose that memory doesn't run out.
+- They assume that a parallel loop gives a plain loop's result. That's why the number of threads and the order of their work don't matter.
+- It's up to you to join one log's summaries in order, under the rules that made them, and to give `locate` the same events again.
 
 ## What's only tested
-The loop that takes two events at a time isn't proved, and so nor is anything that uses it. These are stated as `tested claim`s, and also compared with a separate plain reader on generated sports and logs:
-- `check` gives the plain reader's verdict and final state, and never panics.
-- So do `summarize`, `join` and `locate` when they're used together as above, wherever the log is cut.
-- The event that's reported for a bad log is its earliest impossible one.
-- A summary has the plain reader's end state for each of the sixteen starts.
-- The tables for pairs agree with the declared moves.
+- The real vector instructions and threads, which ordinary tests don't run. test/large.sh compares an optimized build with a separate plain reader, on logs of up to 300 MB. Its sports include those that begin at byte 0, end at byte 255, just fit the slots or just miss them.
+- Which sports get two events to a shuffle. The answers are proved either way.
+- Which reason `Rules.new` gives for a refusal, and which chunk a failure of `locate` names.
+- The demo, with its sample sport and invented games.
 
-Ordinary tests don't run the real vector instructions or threads, so test/large.sh compares an optimized build with a plain reader, on logs of 300 MB. Which reason `Rules.new` gives for a refusal is only tested too, as are the sample sport and its invented games. The total size of summaries that you merge or join is checked at run time, and panics past 2^56 events.
+The total size of summaries that you merge or join, and the position that `locate` reports, are checked at run time, and panic past 2^56 events. Times, memory and how soon `check` stops are only measured by hand.
