@@ -92,7 +92,7 @@ spec fn PairTables.end_from(self, start: Int, first: Int, second: Int) -> State 
   end_of_pair(@maps, start, first, second)
 }
 
-// An event's slot does what the event does, and an event with no slot breaks every state.
+// An event's slot does what the event does, unless it's marked, and so breaks every state.
 spec fn PairTables.agree_with(self, tables: [StateMap; 256], broken: State) -> Bool {
   @are_composed() and every start in 0..max_states, event in 0..256 {
     tables[event][start]
