@@ -27,3 +27,13 @@ test "it exits with 1 if any file is bad or can't be read" with scenarios {
     expect run_command("missing").exit_code == 1
   })
 }
+
+test "a file that can't be read doesn't hide a bad log after it" with scenarios {
+  scenarios.run(main, autostart: false, files: [("bad", "(k|k)G")], () => {
+    expect run_command("missing bad") == CommandResult {
+      exit_code: 1,
+      stdout: "bad is impossible at byte 5: a goal after the final whistle\n",
+      stderr: "error: \"missing\": no such file or folder\n",
+    }
+  })
+}
