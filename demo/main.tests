@@ -37,3 +37,24 @@ test "a file that can't be read doesn't hide a bad log after it" with scenarios 
     }
   })
 }
+
+// Each kind of argument, and what the demo says about it.
+table Given | stdout: Str | stderr: Str {
+  good      | "good is possible, and it ends after the final whistle\n" | ""
+  bad       | "bad is impossible at byte 5: a goal after the final whistle\n" | ""
+  missing   | ""          | "error: \"missing\": no such file or folder\n"
+  folder    | ""          | "error: \"folder\": it's a folder\n"
+}
+
+test "every file gets its own answer, whatever comes before it" (first: Given, rest: List<Given>)
+    with scenarios {
+  given = [first] + rest
+  files: List<(Str, [u8])> = [("good", "(k|k)"), ("bad", "(k|k)G"), ("folder/game", "(k|k)")]
+  scenarios.run(main, autostart: false, files: files, () => {
+    expect run_command(given.map(file => file.name).join(" ")) == CommandResult {
+      exit_code: if given.all(file => file is :good) { 0 } else { 1 },
+      stdout: given.map(file => file.stdout).join(""),
+      stderr: given.map(file => file.stderr).join(""),
+    }
+  })
+}
