@@ -16,5 +16,5 @@
 - A move may be declared twice, or lead to the broken state. Only moves that disagree are refused, and the first fault in the list is the one reported.
 - An empty log is possible, and ends in the start state. A chunk may be empty too.
 - `check` may read up to 32 MiB past an impossible event before it stops. `summarize` always reads its whole chunk.
-- The demo exits with 1 if a file that it's given is bad or can't be read.
+- The demo exits with 1 if a file that it's given is bad or can't be read. It still checks the files after that one.
 - The sample sport keeps no score, so it can't tell whether a game should have gone to extra time or a shoot-out.

@@ -1,5 +1,5 @@
 // Checks the football logs in the files that it's given, or else a few samples. It exits with 1 if
-// a log is bad.
+// a log is bad or can't be read.
 
 import io
 import scoring_log { Rules, Verdict }
@@ -36,7 +36,12 @@ fn main() -> u8 {
 
   var code: u8 = 0
   for file in files {
-    if not report(rules, "{file}", io.read("{file}")) { code = 1 }
+    log = io.read("{file}") catch e {
+      code = io.report(1, "error: {e}")
+      continue
+    }
+
+    if not report(rules, "{file}", log) { code = 1 }
   }
 
   code
