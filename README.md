@@ -50,11 +50,11 @@ If the log is in several files, or is too large for memory, summarize each piece
 | `rules.summarize(chunk)` | Returns a chunk's map from start states to end states, and its size. A chunk of over 128 KiB is shared with any idle cores. |
 | `rules.join(summaries)` | Takes summaries in the log's order, and returns the final state or the first bad chunk. |
 | `rules.locate(bad, chunk)` | Finds the impossible event in that chunk. Fails if the chunk has the wrong size or breaks no rule. |
-| `summary.then(later)` | Merges the summaries of two neighboring chunks. |
+| `summary.then(later)` | Merges the summaries of two neighboring chunks. They then count as one chunk, so `locate` needs the events of both. |
 | `summary.end_from(state)` | Returns the state that the chunk ends in, if it's entered in `state`. |
 | `rules.next(state, event)` | Takes a single event. |
 
-A summary only has a meaning for the rules that made it. Nothing notices if you join it under other rules, or out of order.
+A summary only has a meaning for the rules that made it. A bad log can pass, with no warning, if you join its summaries under other rules or out of order, or leave one out or repeat one. And if you give `locate` other events of the same size that also break a rule, it reports that event as if it were your log's.
 
 ## The demo
 demo/football.stet is a sample sport with all sixteen states: football with penalties, extra time and a shoot-out.
@@ -78,7 +78,7 @@ These are typical times for 400 MB in memory, on four shared cores of a 2.7 GHz 
 | In pieces of 1 MB, with `parallel.map` | 19 ms | 28 ms |
 | One game of about 1,500 events at a time, on one core | 65 ms | 110 ms |
 
-A shuffle takes two events at once if the sport's events fit in 62 slots. They always do if they're among 61 consecutive bytes, and three dozen nearly always do wherever they are. Other sports take one event at a time, and get the same answers.
+A shuffle takes two events at once if the sport's events fit in 62 slots. They always do if they're among 61 consecutive bytes. Elsewhere thirty nearly always do, and three dozen usually do: about one in twelve random sets of 36 letters and digits doesn't. Other sports take one event at a time, and get the same answers.
 
 `Rules` take 66 KiB and a few microseconds to make, so make them once. Checking a clean game allocates nothing, and checking a whole 400 MB log allocates under 100 KiB at a time.
 
@@ -97,7 +97,8 @@ These hold for every sport and every log, whether a shuffle takes one event or t
 ### Where the proofs stop
 - They're about the source. They trust the compiler, with its vector instructions, and Stet's own libraries, and they suppose that memory doesn't run out.
 - They assume that a parallel loop gives a plain loop's result. That's why the number of threads and the order of their work don't matter.
-- It's up to you to join one log's summaries in order, under the rules that made them, and to give `locate` the same events again.
+- It's up to you to join all of one log's summaries, once each and in order, under the rules that made them, and to give `locate` the same events again.
+- A release under `must not panic` refuses a call of `check`. Put `claim never panics` on the function that calls it instead, which can be proved.
 
 ## What's only tested
 - The real vector instructions and threads, which ordinary tests don't run. test/large.sh compares an optimized build with a separate plain reader, on logs of up to 300 MB. Its sports include those that begin at byte 0, end at byte 255, just fit the slots or just miss them.
