@@ -1,8 +1,10 @@
-// A plain reader to compare the package with, and random sports to compare them on. It works from
-// the list of moves, and calls none of the package's functions.
+// A plain reader to compare the package with, and random sports to compare them on. The reader
+// works from the list of moves, and calls none of the package's functions.
 
 import random
-import ./scoring_log { Move, State, Verdict, Violation }
+import ./scoring_log {
+  Auditor, BadGame, Boundary, Fault, Move, Report, Rules, State, Verdict, Violation,
+}
 
 pub data Sport { start: State, broken: State, moves: List<Move> }
 
@@ -66,4 +68,100 @@ pub fn any_sport_of(edit rng: random.Rng, alphabet: [u8], max_left_out: Size = 2
 
 pub fn any_log_of(edit rng: random.Rng, alphabet: [u8], size: Size) -> List<u8> {
   List.filled_by(size, _ => alphabet[rng.below(alphabet.size)])
+}
+
+// A sport, and what a game of it is.
+pub data League { sport: Sport, boundary: Boundary, finishing: List<State> }
+
+fn League.games(self, log: [u8]) -> List<List<u8>> {
+  var games = List<List<u8>>(), game = List<u8>()
+  for event in log {
+    if @boundary == :opens(event) { games.push(replace(edit game, [])) }
+    game.push(event)
+    if @boundary == :closes(event) { games.push(replace(edit game, [])) }
+  }
+
+  games.push(game)
+  games.filter(events => not events.is_empty())
+}
+
+pub fn League.audit(self, log: [u8]) -> Report {
+  games = @games(log)
+  var bad_games = List<BadGame>(), position = 0
+  for index, game in games {
+    found: Fault? = match @sport.read(game) {
+      :possible(state) => if @finishing.has(state) { none } else { :unfinished(state) }
+      :impossible(bad) => :impossible(Violation { ..bad, position: position + bad.position })
+    }
+
+    if found is some(fault) {
+      bad_games.push(BadGame { number: index + 1, position, size: game.size, fault })
+    }
+
+    position += game.size
+  }
+
+  Report { game_count: games.size, bad_games }
+}
+
+// This is what's compared with the model, and no part of it.
+pub fn League.auditor(self) -> Auditor {
+  Auditor.new(Rules.new(@sport.start, @sport.broken, @sport.moves), @boundary, @finishing)
+}
+
+// Anything from no game to every game may be bad. Now and then the boundary is no event at all.
+pub fn any_league(edit rng: random.Rng) -> League {
+  sport = any_sport_of(edit rng, edge_bytes, max_left_out: [0, 2, 20][rng.below(3)])
+  byte = if rng.below(10) == 0 { stray_byte } else { edge_bytes[rng.below(edge_bytes.size)] }
+
+  var states =
+    List<State>.filled_by(16, state => State(state)).filter(state => state != sport.broken)
+  rng.shuffle(edit states)
+  finishing = copy states[..[1, 8, 14, 15][rng.below(4)]]
+  League {
+    sport,
+    boundary: if rng.below(2) == 0 { :opens(byte) } else { :closes(byte) },
+    finishing,
+  }
+}
+
+const stray_byte: u8 = 1
+
+// Its games may be of an event or two, or of hundreds.
+pub fn League.any_log(self, edit rng: random.Rng, size: Size) -> List<u8> {
+  boundary = match @boundary {
+    :opens(byte) | :closes(byte) => byte
+  }
+
+  others = edge_bytes.filter(byte => byte != boundary)
+  game_size = [2, 8, 100][rng.below(3)]
+  List.filled_by(size, _ => {
+    if rng.below(game_size) == 0 { boundary } else { others[rng.below(others.size)] }
+  })
+}
+
+// The sport of README.md, in which ')' leads to `after_game`.
+pub fn goals(boundary: Boundary, finishing: [State] = [0], after_game: State = 0) -> League {
+  moves: List<Move> = [
+    Move { from: 0, event: '(', to: 1 },
+    Move { from: 1, event: 'G', to: 1 },
+    Move { from: 1, event: ')', to: after_game },
+  ]
+
+  League { sport: Sport { start: 0, broken: 2, moves }, boundary, finishing }
+}
+
+pub fn impossible(
+  number: Size,
+  position: Size,
+  size: Size,
+  at: Size,
+  event: u8,
+  state: State,
+) -> BadGame {
+  BadGame { number, position, size, fault: :impossible(Violation { position: at, event, state }) }
+}
+
+pub fn unfinished(number: Size, position: Size, size: Size, state: State) -> BadGame {
+  BadGame { number, position, size, fault: :unfinished(state) }
 }

@@ -7,7 +7,7 @@ pub module
 
 import parallel
 
-part laws, pair_reader, pairs, plain_reader, rules, slots, state_maps, summaries
+part auditor, audits, laws, pair_reader, pairs, plain_reader, rules, slots, state_maps, summaries
 
 // Large enough that starting a chunk costs next to nothing, and small enough that the cores finish
 // a batch at nearly the same time.

@@ -1,0 +1,56 @@
+// How a caller says what a game is: where one ends and the next begins, and how it may finish.
+
+part of scoring_log
+
+// The byte that separates games. It's either the first event of its game or the last.
+pub type Boundary = opens(u8) | closes(u8)
+
+fn Boundary.byte(self) -> u8 {
+  match self {
+    :opens(byte) | :closes(byte) => byte
+  }
+}
+
+// Leaves out the one event that can't separate two of these games. Where item `k` of the rest is
+// the boundary, a game begins at `k + 1`.
+fn Boundary.inner(self, games: [u8]) -> [u8] {
+  require games.size > 0
+
+  match self {
+    :opens(_) => games[1..]
+    :closes(_) => games[..games.size - 1]
+  }
+}
+
+// Returns where the game that holds event number `at` ends.
+fn Boundary.game_end(self, games: [u8], at: Int) -> Size {
+  require 0 <= at < games.size
+
+  at + @inner(games[at..]).find_or_end(@byte()) + 1
+}
+
+pub type BadFinish = no_finishing_state | finishes_broken
+
+BadFinish is Shown {
+  fn text(self) -> Text {
+    match self {
+      :no_finishing_state => "there's no state in which a game may finish"
+      :finishes_broken => "a game can't finish in the broken state"
+    }
+  }
+}
+
+// A sport's rules, and what a game of it is.
+pub type Auditor { rules: Rules, boundary: Boundary, may_finish: [Bool; max_states] }
+
+// Makes an auditor for games that `boundary` separates, and that have to end in one of the states
+// in `finishing`.
+pub fn Auditor.new(take rules: Rules, boundary: Boundary, finishing: [State]) -> Auditor
+    fails BadFinish {
+  if finishing.is_empty() { fail :no_finishing_state }
+  if finishing.has(rules.broken) { fail :finishes_broken }
+
+  var may_finish = [false; max_states]
+  for state in finishing { may_finish[state] = true }
+  Auditor { rules, boundary, may_finish }
+}
