@@ -29,6 +29,19 @@ fn Boundary.game_end(self, games: [u8], at: Int) -> Size {
   at + @inner(games[at..]).find_or_end(@byte()) + 1
 }
 
+// Returns the first place in `events` where a boundary begins a game or has just ended one.
+fn Boundary.first_cut(self, events: [u8]) -> Size? { @cut_at(try events.find(@byte())) }
+
+fn Boundary.last_cut(self, events: [u8]) -> Size? { @cut_at(try events.find_last(@byte())) }
+
+// Returns the cut that a boundary at `position` makes.
+fn Boundary.cut_at(self, position: Size) -> Size {
+  match self {
+    :opens(_) => position
+    :closes(_) => position + 1
+  }
+}
+
 pub type BadFinish = no_finishing_state | finishes_broken
 
 BadFinish is Shown {

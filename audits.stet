@@ -19,7 +19,7 @@ fn Auditor.read_games(self, games: [u8]) -> Report {
   var report = Report {}, at: Size = 0
   while at < games.size {
     end = @boundary.game_end(games, at)
-    @add_game(edit report, at, end - at, @rules.verdict_from(@rules.start, games[at..end]))
+    @add_game(edit report, at, end - at, @read_game(games[at..end]))
     at = end
   }
 
@@ -38,10 +38,13 @@ fn Auditor.add_game(self, edit report: Report, position: Size, size: Size, verdi
   report.bad_games.push(BadGame { number: report.game_count, position, size, fault })
 }
 
-// Returns the verdict on `events` if they're entered in `entry`, on one thread.
-fn Rules.verdict_from(self, entry: State, events: [u8]) -> Verdict {
-  end = @map_of(events)[entry]
-  if end != @broken { return :possible(end) }
+fn Auditor.read_game(self, game: [u8]) -> Verdict {
+  @rules.verdict_by(@rules.map_of(game), @rules.start, game)
+}
+
+// Returns the verdict on `events` if they're entered in `entry`. `ends` is their map.
+fn Rules.verdict_by(self, ends: StateMap, entry: State, events: [u8]) -> Verdict {
+  if ends[entry] != @broken { return :possible(ends[entry]) }
 
   bad = BadChunk { index: 0, offset: 0, size: events.size, entry }
   :impossible(@locate(bad, events) catch _ { panic("some events disagree with their own map") })
@@ -50,4 +53,20 @@ fn Rules.verdict_from(self, entry: State, events: [u8]) -> Verdict {
 // Returns the same event, as it's placed when `count` more come before it.
 fn Violation.after(self, count: Size) -> Violation {
   Violation { ..self, position: count + @position }
+}
+
+// Adds the report on the games that come next, after `size` events.
+fn Report.append(edit self, later: Report, size: Size) {
+  for game in later.bad_games { @bad_games.push(game.after(@game_count, size)) }
+  @game_count += later.game_count
+}
+
+// Returns the same game, as it's placed when `game_count` more, of `size` events, come before it.
+fn BadGame.after(self, game_count: Size, size: Size) -> BadGame {
+  fault: Fault = match @fault {
+    :impossible(violation) => :impossible(violation.after(size))
+    :unfinished(state) => :unfinished(state)
+  }
+
+  BadGame { number: game_count + @number, position: size + @position, size: @size, fault }
 }

@@ -7,7 +7,18 @@ pub module
 
 import parallel
 
-part auditor, audits, laws, pair_reader, pairs, plain_reader, rules, slots, state_maps, summaries
+part auditor
+part audits
+part coverage
+part laws
+part pair_reader
+part pairs
+part pieces
+part plain_reader
+part rules
+part slots
+part state_maps
+part summaries
 
 // Large enough that starting a chunk costs next to nothing, and small enough that the cores finish
 // a batch at nearly the same time.

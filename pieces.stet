@@ -1,0 +1,105 @@
+// Auditing the pieces of a log separately, and joining the results.
+//
+// A cut is a place where a boundary separates two games. The events before a piece's first cut
+// belong to a game that began earlier, so they're judged from every state. From that cut on, the
+// piece reads like a log of its own, whose last game may go on in the next piece.
+
+part of scoring_log
+
+// All that a report needs from a piece, so its events are never needed again. It only has a meaning
+// for the auditor that made it.
+pub type PieceAudit { pub readonly position: Size, pub readonly size: Size, stretch: Stretch }
+
+// Audits the piece that has `position` events before it. That needs nothing from the rest of the
+// log, so pieces can be audited in any order, on any thread.
+pub fn Auditor.audit_piece(self, position: Size, piece: [u8]) -> PieceAudit {
+  PieceAudit { position, size: piece.size, stretch: @read_stretch(piece) }
+}
+
+// Joins the audits of a log's pieces, which may be in any order. Fails unless they cover the log
+// exactly once.
+pub fn Auditor.join(self, pieces: [PieceAudit], log_size: Size) -> Report fails BadCover {
+  spans = List.filled_by(pieces.size, index => {
+    Span { index, position: pieces[index].position, size: pieces[index].size }
+  })
+
+  var tally = @new_tally()
+  for span in in_log_order(spans, log_size) { @extend(edit tally, pieces[span.index].stretch) }
+  @end_game(edit tally)
+  take tally.report
+}
+
+// What some neighboring events do, wherever they are in a log. `rest` is none if they have no cut.
+type Stretch { lead: Lead, rest: Tally? }
+
+// The events before a stretch's first cut, with their verdict from each state.
+type Lead { size: Size, verdicts: [Verdict; max_states] }
+
+// An audit so far, of events that begin with a game. Its positions count from the first of them.
+// `report` covers the first `reported_size`, and the rest are a game that's still open.
+type Tally { report: Report, reported_size: Size, open_size: Size, open_verdict: Verdict }
+
+fn Auditor.new_tally(self) -> Tally {
+  Tally { report: Report {}, reported_size: 0, open_size: 0, open_verdict: :possible(@rules.start) }
+}
+
+// Audits `events` on one thread.
+fn Auditor.read_stretch(self, events: [u8]) -> Stretch {
+  first_cut = @boundary.first_cut(events)
+    else return Stretch { lead: @read_lead(events), rest: none }
+  Stretch { lead: @read_lead(events[..first_cut]), rest: @read_tally(events[first_cut..]) }
+}
+
+fn Auditor.read_lead(self, events: [u8]) -> Lead {
+  ends = @rules.map_of(events)
+  var verdicts = [Verdict.possible(@rules.broken); max_states]
+  for entry in 0..max_states {
+    if entry != @rules.broken {
+      verdicts[entry] = @rules.verdict_by(ends, State(entry), events)
+    }
+  }
+
+  Lead { size: events.size, verdicts }
+}
+
+fn Auditor.read_tally(self, events: [u8]) -> Tally {
+  last_cut = @boundary.last_cut(events) else 0
+  Tally {
+    report: @read_games(events[..last_cut]),
+    reported_size: last_cut,
+    open_size: events.size - last_cut,
+    open_verdict: @read_game(events[last_cut..]),
+  }
+}
+
+// Returns the verdict on `size` events that have the verdict `earlier`, followed by these.
+fn Lead.carry_on(self, earlier: Verdict, size: Size) -> Verdict {
+  :possible(state) = earlier else return earlier
+  match @verdicts[state] {
+    :possible(end) => :possible(end)
+    :impossible(violation) => :impossible(violation.after(size))
+  }
+}
+
+// Adds the events that come next.
+fn Auditor.extend(self, edit tally: Tally, later: Stretch) {
+  tally.open_verdict = later.lead.carry_on(tally.open_verdict, tally.open_size)
+  tally.open_size += later.lead.size
+  some(rest) = later.rest else return
+
+  @end_game(edit tally)
+  tally.report.append(rest.report, tally.reported_size)
+  tally.reported_size += rest.reported_size
+  tally.open_size = rest.open_size
+  tally.open_verdict = rest.open_verdict
+}
+
+// Moves the open game to the report, unless it's empty.
+fn Auditor.end_game(self, edit tally: Tally) {
+  if tally.open_size == 0 { return }
+
+  @add_game(edit tally.report, tally.reported_size, tally.open_size, tally.open_verdict)
+  tally.reported_size += tally.open_size
+  tally.open_size = 0
+  tally.open_verdict = :possible(@rules.start)
+}
