@@ -11,8 +11,13 @@ pub data BadGame { number: Size, position: Size, size: Size, fault: Fault }
 // The bad games are in the log's order.
 pub data Report { game_count: Size = 0, bad_games: List<BadGame> = [] }
 
-// Lists every bad game in a whole log.
-pub fn Auditor.audit(self, log: [u8]) -> Report { @read_games(log) }
+// Lists every bad game in a whole log, on all cores.
+pub fn Auditor.audit(self, log: [u8]) -> Report {
+  var tally = @new_tally()
+  @extend(edit tally, @read_in_parts(log, audit_part_size))
+  @end_game(edit tally)
+  take tally.report
+}
 
 // Audits some whole games, on one thread.
 fn Auditor.read_games(self, games: [u8]) -> Report {

@@ -11,9 +11,10 @@ part of scoring_log
 pub type PieceAudit { pub readonly position: Size, pub readonly size: Size, stretch: Stretch }
 
 // Audits the piece that has `position` events before it. That needs nothing from the rest of the
-// log, so pieces can be audited in any order, on any thread.
+// log, so pieces can be audited in any order, on any thread. A large one is shared with any cores
+// that are idle.
 pub fn Auditor.audit_piece(self, position: Size, piece: [u8]) -> PieceAudit {
-  PieceAudit { position, size: piece.size, stretch: @read_stretch(piece) }
+  PieceAudit { position, size: piece.size, stretch: @read_in_parts(piece, audit_part_size) }
 }
 
 // Joins the audits of a log's pieces, which may be in any order. Fails unless they cover the log
@@ -41,6 +42,30 @@ type Tally { report: Report, reported_size: Size, open_size: Size, open_verdict:
 
 fn Auditor.new_tally(self) -> Tally {
   Tally { report: Report {}, reported_size: 0, open_size: 0, open_verdict: :possible(@rules.start) }
+}
+
+// Each part's lead is searched from several states, so these are larger than a summary's parts.
+const audit_part_size = 128 * 1024
+
+// However long a piece is, no more than this many parts are held at once.
+const max_held_parts = 512
+
+// Audits parts of at least `min_size` events on all cores. The parts take no notice of games, so a
+// huge game is shared too.
+fn Auditor.read_in_parts(self, events: [u8], min_size: Size) -> Stretch {
+  require min_size > 0
+
+  if events.size <= min_size { return @read_stretch(events) }
+
+  size = max(min_size, events.size.ceil_div(max_held_parts))
+  parts = parallel.filled_by(
+    events.size.ceil_div(size),
+    k => @read_stretch(events[k * size..].first_items(size)),
+  )
+
+  var whole = @read_stretch([])
+  for part in take parts { @merge(edit whole, part) }
+  whole
 }
 
 // Audits `events` on one thread.
@@ -81,7 +106,22 @@ fn Lead.carry_on(self, earlier: Verdict, size: Size) -> Verdict {
   }
 }
 
-// Adds the events that come next.
+// Adds the events that come next to a stretch.
+fn Auditor.merge(self, edit stretch: Stretch, take later: Stretch) {
+  if edit stretch.rest is some(tally) {
+    @extend(edit tally, later)
+    return
+  }
+
+  for edit verdict in stretch.lead.verdicts {
+    verdict = later.lead.carry_on(verdict, stretch.lead.size)
+  }
+
+  stretch.lead.size += later.lead.size
+  stretch.rest = take later.rest
+}
+
+// Adds the events that come next to a tally.
 fn Auditor.extend(self, edit tally: Tally, later: Stretch) {
   tally.open_verdict = later.lead.carry_on(tally.open_verdict, tally.open_size)
   tally.open_size += later.lead.size
