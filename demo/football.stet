@@ -1,7 +1,7 @@
 // A sample sport: knockout football, with extra time and a shoot-out. It uses all sixteen states.
 // Events are printable bytes, so a log reads as text, with a game on each line.
 
-import scoring_log { Move, Rules, State }
+import scoring_log { Auditor, Move, Rules, State }
 
 pub table Phase  | description: Str {
   full_time      | "after the final whistle"
@@ -80,4 +80,9 @@ pub fn moves() -> List<Move> {
 
 pub fn rules() -> Rules {
   Rules.new(Phase.full_time.state(), Phase.broken.state(), moves())
+}
+
+// A line end closes a game, which has to finish after the final whistle.
+pub fn auditor() -> Auditor {
+  Auditor.new(rules(), :closes(Event.line_end.byte), finishing: [Phase.full_time.state()])
 }

@@ -58,3 +58,53 @@ test "every file gets its own answer, whatever comes before it" (first: Given, r
     }
   })
 }
+
+test "--games lists each bad game, and then the counts" with scenarios {
+  log = "(kpG|kt)\n(kp|kt)G\n(kp\n(kp|kt)\n(kp|k"
+  scenarios.run(main, autostart: false, files: [("a.log", log)], () => {
+    expect run_command("--games a.log") == CommandResult {
+      exit_code: 1,
+      stdout: "a.log game 2 is impossible at byte 16: a goal after the final whistle\n"
+        + "a.log game 3 is impossible at byte 21: the end of a line in the first half\n"
+        + "a.log game 5 is unfinished: it ends in the second half\n"
+        + "a.log games: 5, bad: 3\n",
+    }
+  })
+}
+
+test "--games exits with 0 if no game is bad" with scenarios {
+  files: List<(Str, [u8])> = [("a.log", "(kpG|kt)\n"), ("empty", ""), ("blank", "\n(|)(|)\n")]
+  scenarios.run(main, autostart: false, files: files, () => {
+    expect run_command("--games a.log") == CommandResult { stdout: "a.log games: 1, bad: 0\n" }
+    expect run_command("--games empty") == CommandResult { stdout: "empty games: 0, bad: 0\n" }
+    expect run_command("--games blank") == CommandResult { stdout: "blank games: 2, bad: 0\n" }
+    expect run_command("--games") == CommandResult {}
+  })
+}
+
+table audit_of(file: Given) -> Str {
+  :good               => "good games: 1, bad: 0\n"
+  :bad                => "bad game 1 is impossible at byte 5: a goal after the final whistle\nbad games: 1, bad: 1\n"
+  :missing or :folder => ""
+}
+
+test "every file gets its own audit, whatever comes before it" (given: List<Given>) with scenarios {
+  files: List<(Str, [u8])> = [("good", "(k|k)"), ("bad", "(k|k)G"), ("folder/game", "(k|k)")]
+  scenarios.run(main, autostart: false, files: files, () => {
+    expect run_command("--games " + given.map(file => file.name).join(" ")) == CommandResult {
+      exit_code: if given.all(file => file is :good) { 0 } else { 1 },
+      stdout: given.map(file => audit_of(file)).join(""),
+      stderr: given.map(file => file.stderr).join(""),
+    }
+  })
+}
+
+test "--games is a file's name unless it comes first" with scenarios {
+  scenarios.run(main, autostart: false, files: [("good", "(k|k)")], () => {
+    expect run_command("good --games") == CommandResult {
+      exit_code: 1,
+      stdout: Given.good.stdout,
+      stderr: "error: \"--games\": no such file or folder\n",
+    }
+  })
+}
