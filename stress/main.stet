@@ -7,6 +7,7 @@ import scoring_log { Move, Rules, State, Verdict, Violation }
 import /demo/football { Event }
 import /demo/games
 import ./alphabets { Alphabet }
+import ./audits
 
 const log_size = 300_000_000
 
@@ -155,4 +156,7 @@ fn main() {
   var bytes = Alphabet.every_byte.events()
   rng.shuffle(edit bytes)
   compare_shuffles(bytes[..36], log_size, edit rng)
+
+  Console.print("audits")
+  audits.compare_all(edit rng)
 }
