@@ -54,7 +54,13 @@ BadFinish is Shown {
 }
 
 // A sport's rules, and what a game of it is.
-pub type Auditor { rules: Rules, boundary: Boundary, may_finish: [Bool; max_states] }
+pub type Auditor {
+  rules: Rules,
+  // These are worked out from the other fields, to read many games as one run of events.
+  run_rules: Rules,
+  boundary: Boundary,
+  may_finish: [Bool; max_states],
+}
 
 // Makes an auditor for games that `boundary` separates, and that have to end in one of the states
 // in `finishing`.
@@ -65,5 +71,6 @@ pub fn Auditor.new(take rules: Rules, boundary: Boundary, finishing: [State]) ->
 
   var may_finish = [false; max_states]
   for state in finishing { may_finish[state] = true }
-  Auditor { rules, boundary, may_finish }
+  run_rules = rules.for_runs(boundary, may_finish)
+  Auditor { rules, run_rules, boundary, may_finish }
 }

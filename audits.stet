@@ -19,16 +19,35 @@ pub fn Auditor.audit(self, log: [u8]) -> Report {
   take tally.report
 }
 
-// Audits some whole games, on one thread.
-fn Auditor.read_games(self, games: [u8]) -> Report {
+// Long enough that starting a run costs little, and short enough that reading one again does.
+const run_size = 8 * 1024
+
+// Audits some whole games, on one thread. It takes them in runs of over `min_size` events, and only
+// looks at each game of a run that has a bad one.
+fn Auditor.read_games(self, games: [u8], min_size: Size) -> Report {
   var report = Report {}, at: Size = 0
+  while at < games.size {
+    end = @boundary.game_end(games, min(at + min_size, games.size - 1))
+    if @are_all_good(games[at..end]) {
+      report.game_count += @boundary.count_games(games[at..end])
+    } else {
+      @add_games(edit report, games[..end], at)
+    }
+
+    at = end
+  }
+
+  report
+}
+
+// Adds the games that begin at `from` or later, one at a time.
+fn Auditor.add_games(self, edit report: Report, games: [u8], from: Size) {
+  var at = from
   while at < games.size {
     end = @boundary.game_end(games, at)
     @add_game(edit report, at, end - at, @read_game(games[at..end]))
     at = end
   }
-
-  report
 }
 
 // Counts the game at `position`, and lists it if it's bad. `verdict` is on that game alone.

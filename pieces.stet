@@ -90,7 +90,7 @@ fn Auditor.read_lead(self, events: [u8]) -> Lead {
 fn Auditor.read_tally(self, events: [u8]) -> Tally {
   last_cut = @boundary.last_cut(events) else 0
   Tally {
-    report: @read_games(events[..last_cut]),
+    report: @read_games(events[..last_cut], run_size),
     reported_size: last_cut,
     open_size: events.size - last_cut,
     open_verdict: @read_game(events[last_cut..]),

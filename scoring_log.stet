@@ -10,6 +10,7 @@ import parallel
 part auditor
 part audits
 part coverage
+part good_runs
 part laws
 part pair_reader
 part pairs
