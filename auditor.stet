@@ -25,6 +25,8 @@ fn Boundary.inner(self, games: [u8]) -> [u8] {
 // Returns where the game that holds event number `at` ends.
 fn Boundary.game_end(self, games: [u8], at: Int) -> Size {
   require 0 <= at < games.size
+  claim at < result <= games.size and @is_between_games(games, result)
+  claim every inside in at + 1..result { not @cuts(games, inside) }
 
   at + @inner(games[at..]).find_or_end(@byte()) + 1
 }
@@ -61,11 +63,22 @@ pub type Auditor {
   boundary: Boundary,
   may_finish: [Bool; max_states],
 }
+  claim not @may_finish[@rules.broken]
+  claim @run_rules.are_for_runs(@rules, @boundary, @may_finish)
 
 // Makes an auditor for games that `boundary` separates, and that have to end in one of the states
 // in `finishing`.
 pub fn Auditor.new(take rules: Rules, boundary: Boundary, finishing: [State]) -> Auditor
     fails BadFinish {
+  claim succeeds == (finishing.size > 0 and not finishing.has(rules.broken))
+  claim if succeeds { result.rules == rules and result.boundary == boundary }
+  claim if succeeds {
+    every state: State { result.may_finish[state] == finishing.has(state) }
+  }
+
+  claim never panics
+  claim terminates
+
   if finishing.is_empty() { fail :no_finishing_state }
   if finishing.has(rules.broken) { fail :finishes_broken }
 

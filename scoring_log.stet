@@ -15,6 +15,7 @@ part laws
 part pair_reader
 part pairs
 part pieces
+part plain_auditor
 part plain_reader
 part rules
 part slots

@@ -1,0 +1,160 @@
+// The plain auditor that an audit's claims are stated against. It takes one game at a time, and
+// gives it to the plain reader alone. None of this is compiled.
+
+part of scoring_log
+
+// A boundary begins a game at `at`, or ends one just before it.
+spec fn Boundary.cuts(self, log: [u8], at: Int) -> Bool {
+  match self {
+    :opens(byte) => 0 <= at < log.size and log[at] == byte
+    :closes(byte) => 0 < at <= log.size and log[at - 1] == byte
+  }
+}
+
+// The log has whole games on both sides of `at`.
+spec fn Boundary.is_between_games(self, log: [u8], at: Int) -> Bool {
+  at == 0 or at == log.size or @cuts(log, at)
+}
+
+// The events from `from` to `to` are one of the log's games.
+spec fn Boundary.is_game(self, log: [u8], from: Int, to: Int) -> Bool {
+  0 <= from < to <= log.size
+    and @is_between_games(log, from)
+    and @is_between_games(log, to)
+    and every at in from + 1..to { not @cuts(log, at) }
+}
+
+// Where the last game of a log begins.
+spec fn Boundary.last_start(self, log: [u8]) -> Int {
+  claim if log.size == 0 { result == 0 } else { @is_game(log, result, log.size) }
+
+  if log.size <= 1 { return 0 }
+  if @cuts(log, log.size - 1) { log.size - 1 } else { @last_start(log[..log.size - 1]) }
+}
+
+spec fn Auditor.end_of(self, game: [u8]) -> State { state_after(@rules.tables, @rules.start, game) }
+
+// No event leads out of the broken state, so a game that may finish has no impossible event.
+spec fn Auditor.is_good(self, game: [u8]) -> Bool { @may_finish[@end_of(game)] }
+
+// `bad` is the first event to take the plain reader from `entry` to the broken state, if `offset`
+// events come before these.
+spec fn Rules.breaks_at(self, entry: State, events: [u8], offset: Int, bad: Violation) -> Bool {
+  0 <= bad.position - offset < events.size
+    and bad.event == events[bad.position - offset]
+    and bad.state == state_after(@tables, entry, events[..bad.position - offset])
+    and bad.state != @broken
+    and @tables[bad.event][bad.state] == @broken
+}
+
+// The plain reader's verdict on `events`, if they're entered in `entry`.
+spec fn Rules.is_verdict_from(self, entry: State, events: [u8], verdict: Verdict) -> Bool {
+  match verdict {
+    :possible(state) => state == state_after(@tables, entry, events) and state != @broken
+    :impossible(violation) => @breaks_at(entry, events, 0, violation)
+  }
+}
+
+// What's wrong with a bad game that has `position` events before it.
+spec fn Auditor.is_fault(self, game: [u8], position: Int, fault: Fault) -> Bool {
+  match fault {
+    :impossible(violation) => @rules.breaks_at(@rules.start, game, position, violation)
+    :unfinished(state) => state == @end_of(game) and state != @rules.broken
+  }
+}
+
+// The log has `count` games, and these are the bad ones.
+spec fn Auditor.lists(self, log: [u8], count: Int, bad_games: [BadGame]) -> Bool {
+  claim if result {
+    0 <= count <= log.size and every game in bad_games { game.fits(log.size) }
+  }
+
+  if log.size == 0 { return count == 0 and bad_games.size == 0 }
+
+  from = @boundary.last_start(log)
+  if @is_good(log[from..]) { return @lists(log[..from], count - 1, bad_games) }
+
+  last = bad_games.last() else return false
+  last.number == count
+    and last.position == from
+    and last.size == log.size - from
+    and @is_fault(log[from..], from, last.fault)
+    and @lists(log[..from], count - 1, bad_games[..bad_games.size - 1])
+}
+
+spec fn Auditor.is_report(self, log: [u8], report: Report) -> Bool {
+  @lists(log, report.game_count, report.bad_games)
+}
+
+// None of a game's numbers is too large for a log of `size` events.
+spec fn BadGame.fits(self, size: Int) -> Bool {
+  @number <= size
+    and @position < size
+    and if @fault is :impossible(violation) { violation.position < size }
+}
+
+// This is `game`, as it's placed when `game_count` more games, of `size` events, come before it.
+spec fn BadGame.is_after(self, game: BadGame, game_count: Int, size: Int) -> Bool {
+  @number == game_count + game.number
+    and @position == size + game.position
+    and @size == game.size
+    and match game.fault {
+      :impossible(bad) => @fault is :impossible(moved)
+        and moved.position == size + bad.position
+        and moved.event == bad.event
+        and moved.state == bad.state
+      :unfinished(_) => @fault == game.fault
+    }
+}
+
+// An impossible event leaves the plain reader broken at the end.
+proof fn ends_broken(rules: Rules, entry: State, events: [u8], offset: Int, bad: Violation) {
+  require rules.breaks_at(entry, events, offset, bad)
+
+  claim state_after(rules.tables, entry, events) == rules.broken
+
+  resumes_at(rules.tables, entry, events, bad.position - offset + 1)
+  stays_broken(rules, events[bad.position - offset + 1..])
+}
+
+// A log that's cut between two games has the games of its first half, and then those of its second.
+// The first `kept` of `all` are the first half's bad games, and the rest are `later`, moved.
+proof fn reports_join(
+  auditor: Auditor,
+  log: [u8],
+  cut: Int,
+  count: Int,
+  later_count: Int,
+  all: [BadGame],
+  later: [BadGame],
+) {
+  require 0 <= cut <= log.size, auditor.boundary.is_between_games(log, cut), later.size <= all.size
+  require auditor.lists(log[..cut], count, all[..all.size - later.size])
+  require auditor.lists(log[cut..], later_count, later)
+  require every k in 0..later.size {
+    all[all.size - later.size + k].is_after(later[k], count, cut)
+  }
+
+  claim auditor.lists(log, count + later_count, all)
+  decreases log.size
+
+  if cut < log.size {
+    from = cut + auditor.boundary.last_start(log[cut..])
+    prove auditor.boundary.is_game(log, from, log.size)
+    prove auditor.boundary.last_start(log) == from
+    prove log[cut..][from - cut..] == log[from..]
+    if auditor.is_good(log[from..]) {
+      reports_join(auditor, log[..from], cut, count, later_count - 1, all, later)
+    } else {
+      reports_join(
+        auditor,
+        log[..from],
+        cut,
+        count,
+        later_count - 1,
+        all[..all.size - 1],
+        later[..later.size - 1],
+      )
+    }
+  }
+}
