@@ -32,9 +32,19 @@ fn Boundary.game_end(self, games: [u8], at: Int) -> Size {
 }
 
 // Returns the first place in `events` where a boundary begins a game or has just ended one.
-fn Boundary.first_cut(self, events: [u8]) -> Size? { @cut_at(try events.find(@byte())) }
+fn Boundary.first_cut(self, events: [u8]) -> Size? {
+  claim if result is some(cut) { @cuts(events, cut) }
+  claim every at in 0..(result else events.size + 1) { not @cuts(events, at) }
 
-fn Boundary.last_cut(self, events: [u8]) -> Size? { @cut_at(try events.find_last(@byte())) }
+  @cut_at(try events.find(@byte()))
+}
+
+fn Boundary.last_cut(self, events: [u8]) -> Size? {
+  claim if result is some(cut) { @cuts(events, cut) }
+  claim every at in (result else 0) + 1..=events.size { not @cuts(events, at) }
+
+  @cut_at(try events.find_last(@byte()))
+}
 
 // Returns the cut that a boundary at `position` makes.
 fn Boundary.cut_at(self, position: Size) -> Size {

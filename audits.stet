@@ -13,8 +13,11 @@ pub data Report { game_count: Size = 0, bad_games: List<BadGame> = [] }
 
 // Lists every bad game in a whole log, on all cores.
 pub fn Auditor.audit(self, log: [u8]) -> Report {
+  claim @is_report(log, result)
+
   var tally = @new_tally()
   @extend(edit tally, @read_in_parts(log, audit_part_size))
+  prove @is_tally(log, tally)
   @end_game(edit tally)
   take tally.report
 }
@@ -128,6 +131,13 @@ fn Violation.after(self, count: Size) -> Violation {
 
 // Adds the report on the games that come next, after `size` events.
 fn Report.append(edit self, later: Report, size: Size) {
+  spec kept = (old @bad_games).size
+  claim @game_count == old @game_count + later.game_count
+  claim @bad_games.size == kept + later.bad_games.size and @bad_games[..kept] == old @bad_games
+  claim every k, game in later.bad_games {
+    @bad_games[kept + k].is_after(game, old @game_count, size)
+  }
+
   for game in later.bad_games { @bad_games.push(game.after(@game_count, size)) }
   @game_count += later.game_count
 }

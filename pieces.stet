@@ -14,6 +14,9 @@ pub type PieceAudit { pub readonly position: Size, pub readonly size: Size, stre
 // log, so pieces can be audited in any order, on any thread. A large one is shared with any cores
 // that are idle.
 pub fn Auditor.audit_piece(self, position: Size, piece: [u8]) -> PieceAudit {
+  claim result.position == position and result.size == piece.size
+  claim @is_stretch(piece, result.stretch)
+
   PieceAudit { position, size: piece.size, stretch: @read_in_parts(piece, audit_part_size) }
 }
 
@@ -54,6 +57,7 @@ const max_held_parts = 512
 // huge game is shared too.
 fn Auditor.read_in_parts(self, events: [u8], min_size: Size) -> Stretch {
   require min_size > 0
+  claim @is_stretch(events, result)
 
   if events.size <= min_size { return @read_stretch(events) }
 
@@ -64,18 +68,32 @@ fn Auditor.read_in_parts(self, events: [u8], min_size: Size) -> Stretch {
   )
 
   var whole = @read_stretch([])
-  for part in take parts { @merge(edit whole, part) }
+  for k, part in take parts {
+    // `whole` covers the parts before this one.
+    invariant @is_stretch(events.first_items(k * size), whole)
+
+    spec both = events.first_items((k + 1) * size)
+    prove whole.size() == k * size and k * size <= both.size
+    prove @is_stretch(both[..whole.size()], whole) and @is_stretch(both[whole.size()..], part)
+    @merge(edit whole, part)
+    prove @is_stretch(both, whole)
+  }
+
   whole
 }
 
 // Audits `events` on one thread.
 fn Auditor.read_stretch(self, events: [u8]) -> Stretch {
+  claim @is_stretch(events, result)
+
   first_cut = @boundary.first_cut(events)
     else return Stretch { lead: @read_lead(events), rest: none }
   Stretch { lead: @read_lead(events[..first_cut]), rest: @read_tally(events[first_cut..]) }
 }
 
 fn Auditor.read_lead(self, events: [u8]) -> Lead {
+  claim @is_lead(events, result)
+
   ends = @rules.map_of(events)
   var verdicts = [Verdict.possible(@rules.broken); max_states]
   for entry in 0..max_states {
@@ -88,6 +106,8 @@ fn Auditor.read_lead(self, events: [u8]) -> Lead {
 }
 
 fn Auditor.read_tally(self, events: [u8]) -> Tally {
+  claim @is_tally(events, result)
+
   last_cut = @boundary.last_cut(events) else 0
   Tally {
     report: @read_games(events[..last_cut], run_size),
@@ -99,6 +119,8 @@ fn Auditor.read_tally(self, events: [u8]) -> Tally {
 
 // Returns the verdict on `size` events that have the verdict `earlier`, followed by these.
 fn Lead.carry_on(self, earlier: Verdict, size: Size) -> Verdict {
+  claim @carries_on(earlier, size, result)
+
   :possible(state) = earlier else return earlier
   match @verdicts[state] {
     :possible(end) => :possible(end)
@@ -108,8 +130,25 @@ fn Lead.carry_on(self, earlier: Verdict, size: Size) -> Verdict {
 
 // Adds the events that come next to a stretch.
 fn Auditor.merge(self, edit stretch: Stretch, take later: Stretch) {
+  spec cut = (old stretch).size()
+  claim every events: [u8] {
+    if cut <= events.size
+        and @is_stretch(events[..cut], old stretch)
+        and @is_stretch(events[cut..], later) {
+      @is_stretch(events, stretch)
+    }
+  }
+
   if edit stretch.rest is some(tally) {
     @extend(edit tally, later)
+    prove every events: [u8] {
+      if cut <= events.size
+          and @is_stretch(events[..cut], old stretch)
+          and @is_stretch(events[cut..], later) {
+        @is_tally(events[stretch.lead.size..], tally)
+      }
+    }
+
     return
   }
 
@@ -118,17 +157,74 @@ fn Auditor.merge(self, edit stretch: Stretch, take later: Stretch) {
   }
 
   stretch.lead.size += later.lead.size
+  prove every events: [u8] {
+    if cut <= events.size
+        and @is_stretch(events[..cut], old stretch)
+        and @is_stretch(events[cut..], later) {
+      @is_lead(events[..stretch.lead.size], stretch.lead)
+    }
+  } by {
+    leads_join(self, events[..stretch.lead.size], (old stretch).lead, later.lead, stretch.lead)
+  }
+
   stretch.rest = take later.rest
 }
 
 // Adds the events that come next to a tally.
 fn Auditor.extend(self, edit tally: Tally, later: Stretch) {
+  spec cut = (old tally).size()
+  claim every events: [u8] {
+    if cut <= events.size
+        and @is_tally(events[..cut], old tally)
+        and @is_stretch(events[cut..], later) {
+      @is_tally(events, tally)
+    }
+  }
+
   tally.open_verdict = later.lead.carry_on(tally.open_verdict, tally.open_size)
   tally.open_size += later.lead.size
+  prove every events: [u8] {
+    if cut <= events.size
+        and @is_tally(events[..cut], old tally)
+        and @is_stretch(events[cut..], later) {
+      @has_open_game(events[..tally.size()], tally)
+    }
+  } by {
+    verdicts_join(
+      self,
+      @rules.start,
+      events[tally.reported_size..tally.size()],
+      (old tally).open_verdict,
+      (old tally).open_size,
+      later.lead,
+      tally.open_verdict,
+    )
+  }
+
   some(rest) = later.rest else return
 
   @end_game(edit tally)
+  spec earlier = tally.report
   tally.report.append(rest.report, tally.reported_size)
+  prove every events: [u8] {
+    if cut <= events.size
+        and @is_tally(events[..cut], old tally)
+        and @is_stretch(events[cut..], later) {
+      @is_report(events[..tally.reported_size + rest.reported_size], tally.report)
+    }
+  } by {
+    prove @is_report(events[..tally.reported_size], earlier)
+    reports_join(
+      self,
+      events[..tally.reported_size + rest.reported_size],
+      tally.reported_size,
+      earlier.game_count,
+      rest.report.game_count,
+      tally.report.bad_games,
+      rest.report.bad_games,
+    )
+  }
+
   tally.reported_size += rest.reported_size
   tally.open_size = rest.open_size
   tally.open_verdict = rest.open_verdict
@@ -136,6 +232,11 @@ fn Auditor.extend(self, edit tally: Tally, later: Stretch) {
 
 // Moves the open game to the report, unless it's empty.
 fn Auditor.end_game(self, edit tally: Tally) {
+  claim tally.reported_size == (old tally).size()
+  claim every events: [u8] {
+    if @has_open_game(events, old tally) { @is_report(events, tally.report) }
+  }
+
   if tally.open_size == 0 { return }
 
   @add_game(edit tally.report, tally.reported_size, tally.open_size, tally.open_verdict)

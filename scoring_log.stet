@@ -14,6 +14,7 @@ part good_runs
 part laws
 part pair_reader
 part pairs
+part piece_reader
 part pieces
 part plain_auditor
 part plain_reader
