@@ -20,15 +20,71 @@ pub fn Auditor.audit_piece(self, position: Size, piece: [u8]) -> PieceAudit {
   PieceAudit { position, size: piece.size, stretch: @read_in_parts(piece, audit_part_size) }
 }
 
+// The number of pieces that hold the position `at`.
+spec fn holders(pieces: [PieceAudit], at: Int) -> Int {
+  pieces.count(piece => piece.position <= at < piece.position + piece.size)
+}
+
+// Each piece that lies within the log is this auditor's audit of the events there.
+spec fn Auditor.are_pieces_of(self, log: [u8], pieces: [PieceAudit]) -> Bool {
+  every piece in pieces {
+    if piece.position + piece.size <= log.size {
+      @is_stretch(log[piece.position..piece.position + piece.size], piece.stretch)
+    }
+  }
+}
+
 // Joins the audits of a log's pieces, which may be in any order. Fails unless they cover the log
 // exactly once.
 pub fn Auditor.join(self, pieces: [PieceAudit], log_size: Size) -> Report fails BadCover {
+  claim if succeeds {
+    every at: Size { holders(pieces, at) == Int(at < log_size) }
+  }
+
+  claim if fails :missing(at) { at < log_size and holders(pieces, at) == 0 }
+  claim if fails :covered_twice(at) { at < log_size and holders(pieces, at) > 1 }
+  claim if fails :beyond_end(at) { at >= log_size and holders(pieces, at) > 0 }
+  claim if fails refusal {
+    every at in 0..refusal.position() { holders(pieces, at) == Int(at < log_size) }
+  }
+
+  claim if succeeds {
+    every log: [u8] {
+      if log.size == log_size and @are_pieces_of(log, pieces) { @is_report(log, result) }
+    }
+  }
+
   spans = List.filled_by(pieces.size, index => {
     Span { index, position: pieces[index].position, size: pieces[index].size }
   })
 
+  prove every at: Int { depth(spans, at) == holders(pieces, at) }
+  ordered = in_log_order(spans, log_size)
+
   var tally = @new_tally()
-  for span in in_log_order(spans, log_size) { @extend(edit tally, pieces[span.index].stretch) }
+  for k, span in ordered {
+    // `tally` covers the pieces before this one.
+    invariant every log: [u8] {
+      if log.size == log_size and @are_pieces_of(log, pieces) {
+        @is_tally(log[..end_before(ordered, k)], tally)
+      }
+    }
+
+    prove span.index < pieces.size
+      and pieces[span.index].position == span.position
+      and pieces[span.index].size == span.size
+    prove every log: [u8] {
+      if log.size == log_size and @are_pieces_of(log, pieces) {
+        spec both = log[..span.position + span.size]
+        tally.size() == span.position
+          and @is_tally(both[..tally.size()], tally)
+          and @is_stretch(both[tally.size()..], pieces[span.index].stretch)
+      }
+    }
+
+    @extend(edit tally, pieces[span.index].stretch)
+  }
+
   @end_game(edit tally)
   take tally.report
 }
