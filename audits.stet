@@ -14,6 +14,8 @@ pub data Report { game_count: Size = 0, bad_games: List<BadGame> = [] }
 // Lists every bad game in a whole log, on all cores.
 pub fn Auditor.audit(self, log: [u8]) -> Report {
   claim @is_report(log, result)
+  claim never panics
+  claim terminates
 
   var tally = @new_tally()
   @extend(edit tally, @read_in_parts(log, audit_part_size))
@@ -131,6 +133,9 @@ fn Violation.after(self, count: Size) -> Violation {
 
 // Adds the report on the games that come next, after `size` events.
 fn Report.append(edit self, later: Report, size: Size) {
+  proved require @fits(size), later.fits(Size.largest() - size)
+  claim never panics
+
   spec kept = (old @bad_games).size
   claim @game_count == old @game_count + later.game_count
   claim @bad_games.size == kept + later.bad_games.size and @bad_games[..kept] == old @bad_games

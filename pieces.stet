@@ -9,6 +9,7 @@ part of scoring_log
 // All that a report needs from a piece, so its events are never needed again. It only has a meaning
 // for the auditor that made it.
 pub type PieceAudit { pub readonly position: Size, pub readonly size: Size, stretch: Stretch }
+  claim @stretch.size() == @size
 
 // Audits the piece that has `position` events before it. That needs nothing from the rest of the
 // log, so pieces can be audited in any order, on any thread. A large one is shared with any cores
@@ -16,6 +17,8 @@ pub type PieceAudit { pub readonly position: Size, pub readonly size: Size, stre
 pub fn Auditor.audit_piece(self, position: Size, piece: [u8]) -> PieceAudit {
   claim result.position == position and result.size == piece.size
   claim @is_stretch(piece, result.stretch)
+  claim never panics
+  claim terminates
 
   PieceAudit { position, size: piece.size, stretch: @read_in_parts(piece, audit_part_size) }
 }
@@ -54,6 +57,9 @@ pub fn Auditor.join(self, pieces: [PieceAudit], log_size: Size) -> Report fails 
     }
   }
 
+  claim never panics
+  claim terminates
+
   spans = List.filled_by(pieces.size, index => {
     Span { index, position: pieces[index].position, size: pieces[index].size }
   })
@@ -64,6 +70,7 @@ pub fn Auditor.join(self, pieces: [PieceAudit], log_size: Size) -> Report fails 
   var tally = @new_tally()
   for k, span in ordered {
     // `tally` covers the pieces before this one.
+    invariant tally.size() == end_before(ordered, k)
     invariant every log: [u8] {
       if log.size == log_size and @are_pieces_of(log, pieces) {
         @is_tally(log[..end_before(ordered, k)], tally)
@@ -94,10 +101,12 @@ type Stretch { lead: Lead, rest: Tally? }
 
 // The events before a stretch's first cut, with their verdict from each state.
 type Lead { size: Size, verdicts: [Verdict; max_states] }
+  claim every verdict in @verdicts { verdict.fits(@size) }
 
 // An audit so far, of events that begin with a game. Its positions count from the first of them.
 // `report` covers the first `reported_size`, and the rest are a game that's still open.
 type Tally { report: Report, reported_size: Size, open_size: Size, open_verdict: Verdict }
+  claim @report.fits(@reported_size) and @open_verdict.fits(@open_size)
 
 fn Auditor.new_tally(self) -> Tally {
   Tally { report: Report {}, reported_size: 0, open_size: 0, open_verdict: :possible(@rules.start) }
@@ -114,6 +123,7 @@ const max_held_parts = 512
 fn Auditor.read_in_parts(self, events: [u8], min_size: Size) -> Stretch {
   require min_size > 0
   claim @is_stretch(events, result)
+  claim never panics
 
   if events.size <= min_size { return @read_stretch(events) }
 
@@ -186,6 +196,9 @@ fn Lead.carry_on(self, earlier: Verdict, size: Size) -> Verdict {
 
 // Adds the events that come next to a stretch.
 fn Auditor.merge(self, edit stretch: Stretch, take later: Stretch) {
+  proved require stretch.size() + later.size() <= Size.largest()
+  claim never panics
+
   spec cut = (old stretch).size()
   claim every events: [u8] {
     if cut <= events.size
@@ -228,7 +241,11 @@ fn Auditor.merge(self, edit stretch: Stretch, take later: Stretch) {
 
 // Adds the events that come next to a tally.
 fn Auditor.extend(self, edit tally: Tally, later: Stretch) {
+  proved require tally.size() + later.size() <= Size.largest()
+  claim never panics
+
   spec cut = (old tally).size()
+  claim tally.size() == cut + later.size()
   claim every events: [u8] {
     if cut <= events.size
         and @is_tally(events[..cut], old tally)
@@ -288,6 +305,9 @@ fn Auditor.extend(self, edit tally: Tally, later: Stretch) {
 
 // Moves the open game to the report, unless it's empty.
 fn Auditor.end_game(self, edit tally: Tally) {
+  proved require tally.size() <= Size.largest()
+  claim never panics
+  claim tally.open_size == 0
   claim tally.reported_size == (old tally).size()
   claim every events: [u8] {
     if @has_open_game(events, old tally) { @is_report(events, tally.report) }

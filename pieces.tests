@@ -24,6 +24,22 @@ test "the report is the plain reader's, wherever the log is cut and in any order
   expect auditor.join(pieces, log.size) == league.audit(log)
 }
 
+test "pieces from anywhere give the plain reader's report, or else a refusal" (seed: u32) {
+  var rng = random.new(seed)
+  league = any_league(edit rng)
+  log = league.any_log(edit rng, 3)
+  places: List<(Size, Size)> = List.filled_by(rng.below(4), _ => {
+    from = rng.between(0, log.size)
+    (Size(from), Size(rng.between(from, log.size)))
+  })
+
+  if [0, 1, 2].all(at => places.count(((from, to)) => from <= at < to) == 1) {
+    expect league.auditor().audit_in_pieces(log, places) == league.audit(log)
+  } else {
+    expect league.auditor().audit_in_pieces(log, places) fails :missing(_) | :covered_twice(_)
+  }
+}
+
 test "a log may be cut at any two places, or at every place" {
   league = goals(each(Boundary.opens('('), Boundary.closes(')')))
   auditor = league.auditor()

@@ -93,6 +93,14 @@ spec fn BadGame.fits(self, size: Int) -> Bool {
     and if @fault is :impossible(violation) { violation.position < size }
 }
 
+spec fn Report.fits(self, size: Int) -> Bool {
+  @game_count <= size and every game in @bad_games { game.fits(size) }
+}
+
+spec fn Verdict.fits(self, size: Int) -> Bool {
+  if self is :impossible(violation) { violation.position < size }
+}
+
 // This is `game`, as it's placed when `game_count` more games, of `size` events, come before it.
 spec fn BadGame.is_after(self, game: BadGame, game_count: Int, size: Int) -> Bool {
   @number == game_count + game.number

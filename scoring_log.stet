@@ -7,6 +7,7 @@ pub module
 
 import parallel
 
+part audit_laws
 part auditor
 part audits
 part coverage
