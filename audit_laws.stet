@@ -12,7 +12,6 @@ fn Auditor.audit_in_pieces(self, log: [u8], places: [(Size, Size)]) -> Report fa
   claim terminates
 
   pieces = places.map(((from, to)) => @audit_piece(from, log[from..to]))
-  prove @are_pieces_of(log, pieces)
   prove every at: Int {
     holders(pieces, at) == places.count(((from, to)) => from <= at < to)
   }
@@ -66,7 +65,6 @@ pub proof fn each_entry_is_right(auditor: Auditor, log: [u8], index: Size) {
   lists_games(auditor, log, report.game_count, report.bad_games)
   events = log[game.position..game.position + game.size]
   if game.fault is :impossible(found) {
-    ends_broken(auditor.rules, auditor.rules.start, events, game.position, found)
     never_was_broken(auditor.rules, events, found.position - game.position)
     prove auditor.rules.state_at(events, found.position - game.position + 1) == auditor.rules.broken
   } else {
@@ -90,25 +88,6 @@ spec fn Boundary.starts_before(self, log: [u8], end: Int) -> Int {
   }
 }
 
-// The count of games goes up by one across a game.
-proof fn one_start_in_a_game(boundary: Boundary, log: [u8], from: Int, to: Int) {
-  require 0 <= from < to <= log.size, boundary.is_between_games(log, from)
-  require every at in from + 1..to { not boundary.cuts(log, at) }
-
-  claim boundary.starts_before(log, to) == boundary.starts_before(log, from) + 1
-
-  if to > from + 1 { one_start_in_a_game(boundary, log, from, to - 1) }
-}
-
-// Later events don't change where earlier games begin.
-proof fn starts_of_prefix(boundary: Boundary, log: [u8], size: Int, end: Int) {
-  require 0 <= end <= size <= log.size
-
-  claim boundary.starts_before(log[..size], end) == boundary.starts_before(log, end)
-
-  if end > 0 { starts_of_prefix(boundary, log, size, end - 1) }
-}
-
 proof fn lists_games(auditor: Auditor, log: [u8], count: Int, bad_games: [BadGame]) {
   require auditor.lists(log, count, bad_games)
 
@@ -126,12 +105,6 @@ proof fn lists_games(auditor: Auditor, log: [u8], count: Int, bad_games: [BadGam
     from = auditor.boundary.last_start(log)
     kept = bad_games.size - Int(not auditor.is_good(log[from..]))
     lists_games(auditor, log[..from], count - 1, bad_games[..kept])
-    one_start_in_a_game(auditor.boundary, log, from, log.size)
-    prove every end in 0..=from {
-      auditor.boundary.starts_before(log[..from], end) == auditor.boundary.starts_before(log, end)
-    } by {
-      starts_of_prefix(auditor.boundary, log, from, end)
-    }
   }
 }
 
@@ -150,12 +123,8 @@ proof fn lists_once(
 
   last = auditor.boundary.last_start(log)
   kept = bad_games.size - Int(not auditor.is_good(log[last..]))
-  prove auditor.lists(log[..last], count - 1, bad_games[..kept])
   if to < log.size {
     lists_once(auditor, log[..last], count - 1, bad_games[..kept], from, to)
-  } else {
-    prove from == last
-    prove bad_games[..kept].count(game => game.position == from) == 0
   }
 }
 

@@ -19,7 +19,6 @@ pub fn Auditor.audit(self, log: [u8]) -> Report {
 
   var tally = @new_tally()
   @extend(edit tally, @read_in_parts(log, audit_part_size))
-  prove @is_tally(log, tally)
   @end_game(edit tally)
   take tally.report
 }
@@ -34,8 +33,9 @@ fn Auditor.read_games(self, games: [u8], min_size: Size) -> Report {
 
   var report = Report {}, at: Size = 0
   while at < games.size {
-    // `report` covers the games before `at`.
     invariant at <= games.size and @boundary.is_between_games(games, at)
+
+    // `report` covers the games before `at`.
     invariant @is_report(games[..at], report)
     decreases games.size - at
 
@@ -69,13 +69,13 @@ fn Auditor.add_games(self, edit report: Report, games: [u8], from: Size) {
 
   var at = from
   while at < games.size {
-    // `report` covers the games before `at`.
     invariant at <= games.size and @boundary.is_between_games(games, at)
+
+    // `report` covers the games before `at`.
     invariant @is_report(games[..at], report)
     decreases games.size - at
 
     end = @boundary.game_end(games, at)
-    prove @boundary.is_game(games[..end], at, end)
     @add_game(edit report, at, end - at, @read_game(games[at..end]))
     at = end
   }
@@ -92,7 +92,6 @@ fn Auditor.add_game(self, edit report: Report, position: Size, size: Size, verdi
     }
   } by {
     if log.size == position + size and @boundary.is_game(log, position, log.size) {
-      prove @boundary.last_start(log) == position
       if verdict is :impossible(bad) and @rules.breaks_at(@rules.start, log[position..], 0, bad) {
         ends_broken(@rules, @rules.start, log[position..], 0, bad)
       }

@@ -99,8 +99,8 @@ proof fn run_follows_games(auditor: Auditor, games: [u8]) {
   if games.size > 1 {
     earlier = games[..games.size - 1]
     run_follows_games(auditor, earlier)
-    prove auditor.boundary.count_inside(games)
-      == auditor.boundary.count_inside(earlier) + Int(auditor.boundary.cuts(games, earlier.size))
+
+    // The last event either goes on with a game, or begins one if the game before it may finish.
     prove auditor.end_of_run(games)
       == if not auditor.boundary.cuts(games, earlier.size) {
         auditor.rules.tables[games[earlier.size]][auditor.end_of_run(earlier)]

@@ -68,7 +68,6 @@ proof fn verdicts_join(
 
   claim auditor.rules.is_verdict_from(entry, events, both)
 
-  resumes_at(auditor.rules.tables, entry, events, cut)
   if earlier is :possible(state) and lead.verdicts[state] is :impossible(bad) {
     resumes_at(auditor.rules.tables, entry, events[..cut + bad.position], cut)
   }

@@ -64,7 +64,6 @@ pub fn Auditor.join(self, pieces: [PieceAudit], log_size: Size) -> Report fails 
     Span { index, position: pieces[index].position, size: pieces[index].size }
   })
 
-  prove every at: Int { depth(spans, at) == holders(pieces, at) }
   ordered = in_log_order(spans, log_size)
 
   var tally = @new_tally()
@@ -74,18 +73,6 @@ pub fn Auditor.join(self, pieces: [PieceAudit], log_size: Size) -> Report fails 
     invariant every log: [u8] {
       if log.size == log_size and @are_pieces_of(log, pieces) {
         @is_tally(log[..end_before(ordered, k)], tally)
-      }
-    }
-
-    prove span.index < pieces.size
-      and pieces[span.index].position == span.position
-      and pieces[span.index].size == span.size
-    prove every log: [u8] {
-      if log.size == log_size and @are_pieces_of(log, pieces) {
-        spec both = log[..span.position + span.size]
-        tally.size() == span.position
-          and @is_tally(both[..tally.size()], tally)
-          and @is_stretch(both[tally.size()..], pieces[span.index].stretch)
       }
     }
 
@@ -210,14 +197,6 @@ fn Auditor.merge(self, edit stretch: Stretch, take later: Stretch) {
 
   if edit stretch.rest is some(tally) {
     @extend(edit tally, later)
-    prove every events: [u8] {
-      if cut <= events.size
-          and @is_stretch(events[..cut], old stretch)
-          and @is_stretch(events[cut..], later) {
-        @is_tally(events[stretch.lead.size..], tally)
-      }
-    }
-
     return
   }
 
@@ -286,7 +265,6 @@ fn Auditor.extend(self, edit tally: Tally, later: Stretch) {
       @is_report(events[..tally.reported_size + rest.reported_size], tally.report)
     }
   } by {
-    prove @is_report(events[..tally.reported_size], earlier)
     reports_join(
       self,
       events[..tally.reported_size + rest.reported_size],

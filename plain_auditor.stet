@@ -120,9 +120,6 @@ proof fn ends_broken(rules: Rules, entry: State, events: [u8], offset: Int, bad:
   require rules.breaks_at(entry, events, offset, bad)
 
   claim state_after(rules.tables, entry, events) == rules.broken
-
-  resumes_at(rules.tables, entry, events, bad.position - offset + 1)
-  stays_broken(rules, events[bad.position - offset + 1..])
 }
 
 // A log that's cut between two games has the games of its first half, and then those of its second.
@@ -148,9 +145,7 @@ proof fn reports_join(
 
   if cut < log.size {
     from = cut + auditor.boundary.last_start(log[cut..])
-    prove auditor.boundary.is_game(log, from, log.size)
     prove auditor.boundary.last_start(log) == from
-    prove log[cut..][from - cut..] == log[from..]
     if auditor.is_good(log[from..]) {
       reports_join(auditor, log[..from], cut, count, later_count - 1, all, later)
     } else {
