@@ -43,6 +43,19 @@ spec fn Auditor.is_stretch(self, events: [u8], stretch: Stretch) -> Bool {
     and if stretch.rest is some(tally) { @is_tally(events[stretch.lead.size..], tally) }
 }
 
+// `earlier` covers the first of these events, and `later` covers the rest.
+spec fn Auditor.are_stretches(self, events: [u8], earlier: Stretch, later: Stretch) -> Bool {
+  earlier.size() <= events.size
+    and @is_stretch(events[..earlier.size()], earlier)
+    and @is_stretch(events[earlier.size()..], later)
+}
+
+spec fn Auditor.are_tally_and_stretch(self, events: [u8], earlier: Tally, later: Stretch) -> Bool {
+  earlier.size() <= events.size
+    and @is_tally(events[..earlier.size()], earlier)
+    and @is_stretch(events[earlier.size()..], later)
+}
+
 // `both` is the verdict that `size` events with the verdict `earlier` get when these follow them.
 spec fn Lead.carries_on(self, earlier: Verdict, size: Int, both: Verdict) -> Bool {
   :possible(state) = earlier else return both == earlier

@@ -186,13 +186,8 @@ fn Auditor.merge(self, edit stretch: Stretch, take later: Stretch) {
   proved require stretch.size() + later.size() <= Size.largest()
   claim never panics
 
-  spec cut = (old stretch).size()
   claim every events: [u8] {
-    if cut <= events.size
-        and @is_stretch(events[..cut], old stretch)
-        and @is_stretch(events[cut..], later) {
-      @is_stretch(events, stretch)
-    }
+    if @are_stretches(events, old stretch, later) { @is_stretch(events, stretch) }
   }
 
   if edit stretch.rest is some(tally) {
@@ -206,9 +201,7 @@ fn Auditor.merge(self, edit stretch: Stretch, take later: Stretch) {
 
   stretch.lead.size += later.lead.size
   prove every events: [u8] {
-    if cut <= events.size
-        and @is_stretch(events[..cut], old stretch)
-        and @is_stretch(events[cut..], later) {
+    if @are_stretches(events, old stretch, later) {
       @is_lead(events[..stretch.lead.size], stretch.lead)
     }
   } by {
@@ -223,22 +216,15 @@ fn Auditor.extend(self, edit tally: Tally, later: Stretch) {
   proved require tally.size() + later.size() <= Size.largest()
   claim never panics
 
-  spec cut = (old tally).size()
-  claim tally.size() == cut + later.size()
+  claim tally.size() == (old tally).size() + later.size()
   claim every events: [u8] {
-    if cut <= events.size
-        and @is_tally(events[..cut], old tally)
-        and @is_stretch(events[cut..], later) {
-      @is_tally(events, tally)
-    }
+    if @are_tally_and_stretch(events, old tally, later) { @is_tally(events, tally) }
   }
 
   tally.open_verdict = later.lead.carry_on(tally.open_verdict, tally.open_size)
   tally.open_size += later.lead.size
   prove every events: [u8] {
-    if cut <= events.size
-        and @is_tally(events[..cut], old tally)
-        and @is_stretch(events[cut..], later) {
+    if @are_tally_and_stretch(events, old tally, later) {
       @has_open_game(events[..tally.size()], tally)
     }
   } by {
@@ -259,9 +245,7 @@ fn Auditor.extend(self, edit tally: Tally, later: Stretch) {
   spec earlier = tally.report
   tally.report.append(rest.report, tally.reported_size)
   prove every events: [u8] {
-    if cut <= events.size
-        and @is_tally(events[..cut], old tally)
-        and @is_stretch(events[cut..], later) {
+    if @are_tally_and_stretch(events, old tally, later) {
       @is_report(events[..tally.reported_size + rest.reported_size], tally.report)
     }
   } by {
