@@ -9,6 +9,15 @@ spec fn Stretch.size(self) -> Int {
   @lead.size + if @rest is some(tally) { tally.size() } else { 0 }
 }
 
+// None of its numbers is too large for its size, so none overflows as it's moved.
+spec fn Tally.fits(self) -> Bool {
+  @report.fits(@reported_size) and @open_verdict.fits(@open_size)
+}
+
+spec fn Stretch.fits(self) -> Bool {
+  if @rest is some(tally) { tally.fits() }
+}
+
 spec fn Auditor.is_lead(self, events: [u8], lead: Lead) -> Bool {
   lead.size == events.size and every entry: State {
     if entry == @rules.broken {

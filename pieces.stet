@@ -9,7 +9,7 @@ part of scoring_log
 // All that a report needs from a piece, so its events are never needed again. It only has a meaning
 // for the auditor that made it.
 pub type PieceAudit { pub readonly position: Size, pub readonly size: Size, stretch: Stretch }
-  claim @stretch.size() == @size
+  claim @stretch.size() == @size and @stretch.fits()
 
 // Audits the piece that has `position` events before it. That needs nothing from the rest of the
 // log, so pieces can be audited in any order, on any thread. A large one is shared with any cores
@@ -69,7 +69,7 @@ pub fn Auditor.join(self, pieces: [PieceAudit], log_size: Size) -> Report fails 
   var tally = @new_tally()
   for k, span in ordered {
     // `tally` covers the pieces before this one.
-    invariant tally.size() == end_before(ordered, k)
+    invariant tally.size() == end_before(ordered, k) and tally.fits()
     invariant every log: [u8] {
       if log.size == log_size and @are_pieces_of(log, pieces) {
         @is_tally(log[..end_before(ordered, k)], tally)
@@ -93,7 +93,6 @@ type Lead { size: Size, verdicts: [Verdict; max_states] }
 // An audit so far, of events that begin with a game. Its positions count from the first of them.
 // `report` covers the first `reported_size`, and the rest are a game that's still open.
 type Tally { report: Report, reported_size: Size, open_size: Size, open_verdict: Verdict }
-  claim @report.fits(@reported_size) and @open_verdict.fits(@open_size)
 
 fn Auditor.new_tally(self) -> Tally {
   Tally { report: Report {}, reported_size: 0, open_size: 0, open_verdict: :possible(@rules.start) }
@@ -183,7 +182,7 @@ fn Lead.carry_on(self, earlier: Verdict, size: Size) -> Verdict {
 
 // Adds the events that come next to a stretch.
 fn Auditor.merge(self, edit stretch: Stretch, take later: Stretch) {
-  proved require stretch.size() + later.size() <= Size.largest()
+  proved require stretch.size() + later.size() <= Size.largest(), stretch.fits(), later.fits()
   claim never panics
 
   claim every events: [u8] {
@@ -213,10 +212,10 @@ fn Auditor.merge(self, edit stretch: Stretch, take later: Stretch) {
 
 // Adds the events that come next to a tally.
 fn Auditor.extend(self, edit tally: Tally, later: Stretch) {
-  proved require tally.size() + later.size() <= Size.largest()
+  proved require tally.size() + later.size() <= Size.largest(), tally.fits(), later.fits()
   claim never panics
 
-  claim tally.size() == (old tally).size() + later.size()
+  claim tally.size() == (old tally).size() + later.size() and tally.fits()
   claim every events: [u8] {
     if @are_tally_and_stretch(events, old tally, later) { @is_tally(events, tally) }
   }
@@ -267,9 +266,9 @@ fn Auditor.extend(self, edit tally: Tally, later: Stretch) {
 
 // Moves the open game to the report, unless it's empty.
 fn Auditor.end_game(self, edit tally: Tally) {
-  proved require tally.size() <= Size.largest()
+  proved require tally.size() <= Size.largest(), tally.fits()
   claim never panics
-  claim tally.open_size == 0
+  claim tally.open_size == 0 and tally.fits()
   claim tally.reported_size == (old tally).size()
   claim every events: [u8] {
     if @has_open_game(events, old tally) { @is_report(events, tally.report) }
