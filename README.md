@@ -1,5 +1,5 @@
 # scoring_log
-A Stet package that finds impossible events in long sports scoring logs, such as a goal after the final whistle. You describe the sport as a machine of up to sixteen states, and pass a log with one byte for each event. You get back its final state, or its earliest impossible event.
+A Stet package that finds impossible events in long sports scoring logs, such as a goal after the final whistle. You describe the sport as a machine of up to sixteen states, and pass a log with one byte for each event. You get back its final state, or its earliest impossible event. An audit lists every bad game in the log instead.
 
 Each chunk of the log is run from all sixteen states at once, with one vector shuffle for each event, or for each two events in most sports. So a chunk needs nothing from those before it, and chunks are checked on separate threads and joined afterward.
 
@@ -27,7 +27,7 @@ fn main() {
   }
 }
 ```
-This prints `event 7 can't happen`, as positions count from 0. The final state of a bad log is always the broken one. A log that stops in the middle of a game is possible, so look at its final state if you need whole games.
+This prints `event 7 can't happen`, as positions count from 0. The final state of a bad log is always the broken one. A log that stops in the middle of a game is possible, so look at its final state if you need whole games, or audit it.
 
 If the log is in several files, or is too large for memory, summarize each piece as you get it, in any order and on any thread. Only the piece that holds the impossible event is needed again. These lines can replace the `match` above, and print the same:
 
@@ -56,6 +56,47 @@ If the log is in several files, or is too large for memory, summarize each piece
 
 A summary only has a meaning for the rules that made it. A bad log can pass, with no warning, if you join its summaries under other rules or out of order, or leave one out or repeat one. And if you give `locate` other events of the same size that also break a rule, it reports that event as if it were your log's.
 
+## Listing every bad game
+An audit splits the log into games, and reads each one from the start state, whatever came before it. You name the byte that opens or closes a game, and the states in which a game may finish. Import `Auditor` too, and put these lines in place of the `match`:
+
+```stet
+  auditor = Auditor.new(rules, :opens('('), finishing: [stopped])
+  report = auditor.audit("(GG)(G)G(G(x)G)()")
+  for game in report.bad_games {
+    match game.fault {
+      :impossible(bad) => Console.print("game {game.number}: event {bad.position} can't happen")
+      :unfinished(state) => Console.print("game {game.number} stops in state {state}")
+    }
+  }
+
+  Console.print("{report.bad_games.size} of {report.game_count} games are bad")
+```
+This prints:
+
+    game 2: event 7 can't happen
+    game 3 stops in state 1
+    game 4: event 11 can't happen
+    3 of 5 games are bad
+
+With `:opens(byte)`, a game begins at each such byte, and any events before the first are a game too. With `:closes(byte)`, a game ends with each, and any events after the last are a game too. The byte belongs to its game, and the rules judge it like any other event, but it's a boundary even where it's impossible. An empty log has no games.
+
+A log can be audited in pieces too, cut anywhere. Give each piece with its position, in any order and on any thread, and then join the results with the log's size. No piece is needed again. These lines can replace the one that makes `report`, and print the same:
+
+```stet
+  pieces: List<(Size, Str)> = [(12, ")G)()"), (0, "(GG)("), (6, ")G(G(x"), (5, "G")]
+  audits = pieces.map(((position, piece)) => auditor.audit_piece(position, piece))
+  report = auditor.join(audits, 17)
+```
+
+| Call | What it does |
+|-|-|
+| `Auditor.new(rules, boundary, finishing)` | Makes an auditor. Fails if `finishing` is empty, or has the broken state. |
+| `auditor.audit(log)` | Audits a whole log, on all cores if it's over 128 KiB. The `Report` has the number of games, and the bad ones in the log's order. A `BadGame` has its number (from 1), its position, its size and its fault: its earliest impossible event, placed in the whole log, or else the state that it stops in. |
+| `auditor.audit_piece(position, piece)` | Audits one piece. A piece of over 128 KiB is shared with any idle cores. |
+| `auditor.join(audits, log_size)` | Returns the report, and ignores empty pieces. Unless the others cover the log exactly once, it fails with `:missing`, `:covered_twice` or `:beyond_end`, and the earliest such position. |
+
+Use the same rules and settings for all of a log's pieces and for their join. A join can't tell if you didn't, or if a piece's events came from another log, and its report may then be wrong.
+
 ## The demo
 demo/football.stet is a sample sport with all sixteen states: football with penalties, extra time and a shoot-out.
 
@@ -63,10 +104,17 @@ demo/football.stet is a sample sport with all sixteen states: football with pena
     tmp/demo                      # checks a few samples
     printf '(kpG|kt)G' > tmp/game.log
     tmp/demo tmp/game.log         # impossible at byte 8: a goal after the final whistle
+    printf '(kp|kt)\n(kp|k' > tmp/games.log
+    tmp/demo --games tmp/games.log  # game 2 is unfinished: it ends in the second half
 
     stet build demo/bench.stet -o tmp/bench
     tmp/bench                     # invents 400 MB of games in each of five sports, and times them
     tmp/bench football            # or just in one
+
+    stet build demo/audit_bench.stet -o tmp/audit_bench
+    tmp/audit_bench               # times audits of 400 MB of football
+
+After `--games`, the demo audits each file, with a game on each line. It prints a line for each bad game and then the counts, and exits with 1 if any game is bad or any file can't be read.
 
 ## Speed
 These are typical times for 400 MB in memory, on four shared cores of a 2.7 GHz Xeon. They can vary by a third from run to run. A plain reader takes 620 ms.
@@ -82,6 +130,17 @@ A shuffle takes two events at once if the sport's events fit in 62 slots. They a
 
 `Rules` take 66 KiB and a few microseconds to make, so make them once. Checking a clean game allocates nothing, and checking a whole 400 MB log allocates under 100 KiB at a time.
 
+These are the best of ten audits of 400 MB of football, on four shared cores of a 2.1 GHz Xeon, where `check` takes 20 ms on a clean log.
+
+| The log | Whole | In pieces of 1 MB, in parallel |
+|-|-:|-:|
+| 243,000 games, 300 of them bad | 30 ms | 32 ms |
+| 50 million short games, 300 of them bad | 30 ms | 31 ms |
+| One huge bad game | 33 ms | 36 ms |
+| 243,000 games, all bad | 135 ms | 130 ms |
+
+An audit keeps nothing for a good game. Each bad game takes 40 bytes in the report, and about twice that while the report is made. A piece's result also takes a few hundred bytes of its own. An `Auditor` takes 132 KiB, so make it once.
+
 The shuffle is only used in an optimized build, and on x86-64 it takes AVX2.
 
 ## What's proved
@@ -94,16 +153,24 @@ These hold for every sport and every log, whether a shuffle takes one event or t
 - Given a bad chunk from `join`, `locate` fails just if the events have the wrong size or break no rule.
 - `Rules.new`, `check` and the three calls used together always end, and never panic. The vector loops allocate nothing.
 
+These hold for every audit. Its plain reader is in plain_auditor.stet, and the claims about several calls together are in audit_laws.stet.
+- An auditor has just the rules, the boundary and the finishing states that it was given, and is refused in just the two cases above.
+- `audit` counts every game, and lists each bad game once and no good one, in the log's order. Each has its own number, position and size, and the fault that `check` gives it alone, or else the state that `check` ends it in.
+- Pieces that cover the log exactly once are never refused, and give the same report as `audit`, wherever the log is cut and in whatever order they're joined.
+- Any other pieces are refused. The refusal names the earliest position that's wrong, and what's wrong with it.
+- `Auditor.new`, `audit`, `audit_piece` and the auditor's `join` always end, and never panic.
+
 ### Where the proofs stop
 - They're about the source. They trust the compiler, with its vector instructions, and Stet's own libraries, and they suppose that memory doesn't run out.
 - They assume that a parallel loop gives a plain loop's result. That's why the number of threads and the order of their work don't matter.
-- It's up to you to join all of one log's summaries, once each and in order, under the rules that made them, and to give `locate` the same events again.
-- A release under `must not panic` refuses a call of `check`. Put `claim never panics` on the function that calls it instead, which can be proved.
+- It's up to you to join all of one log's summaries, once each and in order, under the rules that made them, and to give `locate` the same events again. In an audit, it's up to you to give each piece its true position, and to keep to the same rules and settings.
+- A release under `must not panic` refuses a call of `check`, and an audit too. Put `claim never panics` on the function that calls it instead, which can be proved.
 
 ## What's only tested
-- The real vector instructions and threads, which ordinary tests don't run. test/large.sh compares an optimized build with a separate plain reader, on logs of up to 300 MB. Its sports include those that begin at byte 0, end at byte 255, just fit the slots or just miss them.
+- The real vector instructions and threads, which ordinary tests don't run. test/large.sh compares an optimized build with a separate plain reader, on checks of up to 300 MB and audits of up to 400 MB. Its sports include those that begin at byte 0, end at byte 255, just fit the slots or just miss them.
 - Which sports get two events to a shuffle. The answers are proved either way.
-- Which reason `Rules.new` gives for a refusal, and which chunk a failure of `locate` names.
+- That an audit passes over a run of good games without reading each one. The answers are proved either way.
+- Which reason `Rules.new` or `Auditor.new` gives for a refusal, and which chunk a failure of `locate` names.
 - The demo, with its sample sport and invented games.
 
 The total size of summaries that you merge or join, and the position that `locate` reports, are checked at run time, and panic past 2^56 events. Times, memory and how soon `check` stops are only measured by hand.
