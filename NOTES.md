@@ -1,7 +1,7 @@
 # Notes
 
 ## Open questions
-- Should the demo's audit count a blank line as a game? By the ticket's rules it's a good game of one event, since a line end is allowed after the final whistle, which is also the start state. In the same way, two matches on one line are one game.
+- Should a join that reaches its limit accept pieces that are missing or repeated later in the log? The ticket on limits says that it "needn't bother with the pieces that are left", but rule 8 says that it's refused. Rule 8 is kept: the join adds nothing from those pieces to its report, but still checks where they lie. So a caller has to audit every piece.
 
 ## Rules that must always hold
 Rules 1 to 4 are about a check, which reads a log as one run of events. An audit reads each game by itself.
@@ -11,9 +11,11 @@ Rules 1 to 4 are about a check, which reads a log as one run of events. An audit
 3. If my log is bad, I'm told its earliest impossible event.
 4. Nothing that comes after an impossible event makes my log good again.
 5. My log is judged by exactly the rules that I declared. Rules that contradict each other are refused.
-6. My audit lists every bad game once, and no good one. Each gets the verdict that a plain reader would give it alone.
+6. My audit lists every bad game once, and no good one, up to any limit that I gave it. Each gets the verdict that a plain reader would give it alone.
 7. My report is the same wherever my log was cut, on any number of threads, in any order.
 8. If a piece of my audit is missing or repeated, I get a refusal, never a report.
+9. Each game listed under a limit has the number, position, size and fault that a full audit gives it.
+10. If my limit isn't reached, I get the full report. If it is, I'm told, and exactly that many games are listed. They're the log's first bad games, and the number of games is the number of the last one.
 
 ## Other rules that a user would notice
 - A move may be declared twice, or lead to the broken state. Only moves that disagree are refused, and the first fault in the list is the one reported.
@@ -23,5 +25,6 @@ Rules 1 to 4 are about a check, which reads a log as one run of events. An audit
 - An empty piece of an audit is ignored wherever it's said to be, even past the log's end. A position past the end is refused as that, even if two pieces cover it.
 - The demo exits with 1 if a file that it's given is bad or can't be read. It still checks or audits the files after that one.
 - `--games` is only an option as the demo's first argument, and is a file's name anywhere else. With no file after it, the demo prints nothing and exits with 0.
+- `--limit` is only an option directly after `--games`, and is a file's name anywhere else. Its number is in digits alone, so `007` is 7, and `+7` and `1,000` are refused.
 - The sample sport keeps no score, so it can't tell whether a game should have gone to extra time or a shoot-out. It also lets a half or a shoot-out end with no kick taken, so `(|)` passes.
 - In the sample sport a line ends with LF alone. A CR is an unknown event.
