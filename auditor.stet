@@ -72,7 +72,10 @@ pub type Auditor {
   run_rules: Rules,
   boundary: Boundary,
   may_finish: [Bool; max_states],
+  // The most bad games that it lists.
+  limit: Size?,
 }
+  claim @limit != 0
   claim not @may_finish[@rules.broken]
   claim @run_rules.are_for_runs(@rules, @boundary, @may_finish)
 
@@ -82,6 +85,7 @@ pub fn Auditor.new(take rules: Rules, boundary: Boundary, finishing: [State]) ->
     fails BadFinish {
   claim succeeds == (finishing.size > 0 and not finishing.has(rules.broken))
   claim if succeeds { result.rules == rules and result.boundary == boundary }
+  claim if succeeds { result.limit is none }
   claim if succeeds {
     every state: State { result.may_finish[state] == finishing.has(state) }
   }
@@ -95,5 +99,5 @@ pub fn Auditor.new(take rules: Rules, boundary: Boundary, finishing: [State]) ->
   var may_finish = [false; max_states]
   for state in finishing { may_finish[state] = true }
   run_rules = rules.for_runs(boundary, may_finish)
-  Auditor { rules, run_rules, boundary, may_finish }
+  Auditor { rules, run_rules, boundary, may_finish, limit: none }
 }

@@ -8,19 +8,23 @@ pub type Fault = impossible(Violation) | unfinished(State)
 // Games are numbered from 1, and `position` is the number of events that come before this one.
 pub data BadGame { number: Size, position: Size, size: Size, fault: Fault }
 
-// The bad games are in the log's order.
-pub data Report { game_count: Size = 0, bad_games: List<BadGame> = [] }
+// The bad games are in the log's order. If the limit is reached, the report ends with the last of
+// them, and the games after that one aren't counted.
+pub data Report {
+  game_count: Size = 0,
+  bad_games: List<BadGame> = [],
+  is_limit_reached: Bool = false,
+}
 
-// Lists every bad game in a whole log, on all cores.
+// Lists every bad game in a whole log, up to any limit, on all cores.
 pub fn Auditor.audit(self, log: [u8]) -> Report {
-  claim @is_report(log, result)
+  claim @is_audit(log, result)
   claim never panics
   claim terminates
 
   var tally = @new_tally()
   @extend(edit tally, @read_in_parts(log, audit_part_size))
-  @end_game(edit tally)
-  take tally.report
+  @finish(tally)
 }
 
 // Long enough that starting a run costs little, and short enough that reading one again does.

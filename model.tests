@@ -70,8 +70,8 @@ pub fn any_log_of(edit rng: random.Rng, alphabet: [u8], size: Size) -> List<u8> 
   List.filled_by(size, _ => alphabet[rng.below(alphabet.size)])
 }
 
-// A sport, and what a game of it is.
-pub data League { sport: Sport, boundary: Boundary, finishing: List<State> }
+// A sport, what a game of it is, and how many bad games are enough.
+pub data League { sport: Sport, boundary: Boundary, finishing: List<State>, limit: Size? = none }
 
 fn League.games(self, log: [u8]) -> List<List<u8>> {
   var games = List<List<u8>>(), game = List<u8>()
@@ -98,6 +98,10 @@ pub fn League.audit(self, log: [u8]) -> Report {
       bad_games.push(BadGame { number: index + 1, position, size: game.size, fault })
     }
 
+    if @limit == bad_games.size {
+      return Report { game_count: index + 1, bad_games, is_limit_reached: true }
+    }
+
     position += game.size
   }
 
@@ -106,7 +110,8 @@ pub fn League.audit(self, log: [u8]) -> Report {
 
 // This is what's compared with the model, and no part of it.
 pub fn League.auditor(self) -> Auditor {
-  Auditor.new(Rules.new(@sport.start, @sport.broken, @sport.moves), @boundary, @finishing)
+  auditor = Auditor.new(Rules.new(@sport.start, @sport.broken, @sport.moves), @boundary, @finishing)
+  if @limit is some(limit) { auditor.with_limit(limit) } else { auditor }
 }
 
 // Anything from no game to every game may be bad. Now and then the boundary is no event at all.

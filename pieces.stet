@@ -38,7 +38,7 @@ spec fn Auditor.are_pieces_of(self, log: [u8], pieces: [PieceAudit]) -> Bool {
 }
 
 // Joins the audits of a log's pieces, which may be in any order. Fails unless they cover the log
-// exactly once.
+// exactly once, even if the limit is reached before the place where they don't.
 pub fn Auditor.join(self, pieces: [PieceAudit], log_size: Size) -> Report fails BadCover {
   claim if succeeds {
     every at: Size { holders(pieces, at) == Int(at < log_size) }
@@ -53,7 +53,7 @@ pub fn Auditor.join(self, pieces: [PieceAudit], log_size: Size) -> Report fails 
 
   claim if succeeds {
     every log: [u8] {
-      if log.size == log_size and @are_pieces_of(log, pieces) { @is_report(log, result) }
+      if log.size == log_size and @are_pieces_of(log, pieces) { @is_audit(log, result) }
     }
   }
 
@@ -77,10 +77,10 @@ pub fn Auditor.join(self, pieces: [PieceAudit], log_size: Size) -> Report fails 
     }
 
     @extend(edit tally, pieces[span.index].stretch)
+    if @is_enough(tally.report.bad_games.size) { break }
   }
 
-  @end_game(edit tally)
-  take tally.report
+  @finish(tally)
 }
 
 // What some neighboring events do, wherever they are in a log. `rest` is none if they have no cut.

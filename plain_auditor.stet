@@ -86,6 +86,23 @@ spec fn Auditor.is_report(self, log: [u8], report: Report) -> Bool {
   @lists(log, report.game_count, report.bad_games)
 }
 
+// What a caller is told: the report on the whole log, unless that has enough bad games, and then
+// the report on the log up to the end of the last one that's wanted.
+spec fn Auditor.is_audit(self, log: [u8], report: Report) -> Bool {
+  if not report.is_limit_reached {
+    return @is_report(log, report) and if @limit is some(limit) { report.bad_games.size < limit }
+  }
+
+  last = report.bad_games.last() else return false
+  @limit is some(limit)
+    and report.bad_games.size == limit
+    and report.game_count == last.number
+    and @boundary.is_between_games(log, last.end())
+    and @is_report(log[..last.end()], report)
+}
+
+spec fn BadGame.end(self) -> Int { @position + @size }
+
 // None of a game's numbers is too large for a log of `size` events.
 spec fn BadGame.fits(self, size: Int) -> Bool {
   @number <= size

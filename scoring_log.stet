@@ -13,6 +13,7 @@ part audits
 part coverage
 part good_runs
 part laws
+part limits
 part pair_reader
 part pairs
 part piece_reader

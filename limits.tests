@@ -1,0 +1,102 @@
+import random
+import ./model { League, any_league, goals, impossible, unfinished }
+
+const five_games = "(GG)(G)G(G(x)G)()"
+
+fn three_bad_games() -> List<BadGame> {
+  [
+    impossible(2, position: 4, size: 4, at: 7, event: 'G', state: 0),
+    unfinished(3, position: 8, size: 2, state: 1),
+    impossible(4, position: 10, size: 5, at: 11, event: 'x', state: 1),
+  ]
+}
+
+fn limited_to(limit: Size) -> Auditor { goals(:opens('(')).auditor().with_limit(limit) }
+
+fn stopped_at(game_count: Size, bad_games: [BadGame]) -> Report {
+  Report { game_count, bad_games, is_limit_reached: true }
+}
+
+test "an audit that reaches its limit ends with the last game that it lists" {
+  expect limited_to(1).audit(five_games) == stopped_at(2, three_bad_games()[..1])
+  expect limited_to(2).audit(five_games) == stopped_at(3, three_bad_games()[..2])
+}
+
+test "a limit is reached even if no bad game is left out" {
+  expect limited_to(3).audit(five_games) == stopped_at(4, three_bad_games())
+  expect limited_to(1).audit("(G)(G")
+    == stopped_at(2, [unfinished(2, position: 3, size: 2, state: 1)])
+}
+
+test "a limit that isn't reached leaves the full report" {
+  full = Report { game_count: 5, bad_games: three_bad_games(), is_limit_reached: false }
+  expect goals(:opens('(')).auditor().audit(five_games) == full
+  expect limited_to(each(4, 1 << 56)).audit(five_games) == full
+  expect limited_to(1).audit("") == Report { game_count: 0 }
+  expect limited_to(1).audit("(G)()") == Report { game_count: 2 }
+}
+
+test "a limit of 0 is refused" {
+  expect limited_to(0) fails ZeroLimit {}
+  expect "{ZeroLimit {}}" == "an audit's limit has to be at least 1"
+}
+
+test "a new limit replaces the old one" {
+  expect limited_to(1).with_limit(3).audit(five_games) == stopped_at(4, three_bad_games())
+}
+
+fn three_pieces(auditor: Auditor) -> List<PieceAudit> {
+  pieces: List<(Size, Str)> = [(0, "(GG)("), (5, "G)G(G(x"), (12, ")G)()")]
+  pieces.map(((position, piece)) => auditor.audit_piece(position, piece))
+}
+
+test "the last game that a join lists is whole, even if it goes on in the next piece" {
+  auditor = limited_to(3)
+  expect auditor.join(three_pieces(auditor), 17) == stopped_at(4, three_bad_games())
+}
+
+test "a join is refused for a wrong piece that comes after its limit is reached" {
+  auditor = limited_to(1)
+  pieces = three_pieces(auditor)
+  expect auditor.join(pieces[..2], 17) fails BadCover.missing(12)
+  expect auditor.join(pieces + [pieces[2]], 17) fails BadCover.covered_twice(12)
+  expect auditor.join(pieces, 16) fails BadCover.beyond_end(16)
+}
+
+test "any limit gives the plain reader's report, wherever a log is cut in three" {
+  boundary = each(Boundary.opens('('), Boundary.closes(')'))
+  league = League { ..goals(boundary), limit: Size(each(1..=7)) }
+  auditor = league.auditor()
+  log = ")(GG)(G)G(G(x)G)()(("
+  expected = league.audit(log)
+  for first in 0..=log.size {
+    for second in first..=log.size {
+      places: List<(Size, Size)> = [(second, log.size), (first, second), (0, first)]
+      expect auditor.audit_in_pieces(log, places) == expected
+    }
+  }
+}
+
+// The limit is anything from 1 to just over the number of bad games.
+fn any_limited_audit(edit rng: random.Rng, size: Size) -> (League, List<u8>) {
+  league = any_league(edit rng)
+  log = league.any_log(edit rng, size)
+  limit = Size(rng.between(1, league.audit(log).bad_games.size + 1))
+  (League { ..league, limit }, log)
+}
+
+test "a limited report is the plain reader's, whole or in shuffled pieces" (
+  seed: u32,
+  size: u8,
+  cuts: [u8],
+) {
+  var rng = random.new(seed)
+  (league, log) = any_limited_audit(edit rng, size)
+  auditor = league.auditor()
+  expect auditor.audit(log) == league.audit(log)
+
+  bounds = [0] + cuts.map(cut => Int(cut) % (log.size + 1)).sorted() + [log.size]
+  var places = List.filled_by(bounds.size - 1, k => (Size(bounds[k]), Size(bounds[k + 1])))
+  rng.shuffle(edit places)
+  expect auditor.audit_in_pieces(log, places) == league.audit(log)
+}
