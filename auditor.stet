@@ -54,6 +54,14 @@ fn Boundary.cut_at(self, position: Size) -> Size {
   }
 }
 
+// Returns how many events have to be read to know of a cut at `cut`.
+fn Boundary.size_to_show(self, cut: Size) -> Size {
+  match self {
+    :opens(_) => cut + 1
+    :closes(_) => cut
+  }
+}
+
 pub type BadFinish = no_finishing_state | finishes_broken
 
 BadFinish is Shown {

@@ -31,12 +31,14 @@ pub fn Auditor.audit(self, log: [u8]) -> Report {
 const run_size = 8 * 1024
 
 // Audits some whole games, on one thread. It takes them in runs of over `min_size` events, and only
-// looks at each game of a run that has a bad one.
-fn Auditor.read_games(self, games: [u8], min_size: Size) -> Report {
-  claim @is_report(games, result)
+// looks at each game of a run that has a bad one. It stops after enough bad games, so it also
+// returns how many events the report covers.
+fn Auditor.read_games(self, games: [u8], min_size: Size) -> (Report, Size) {
+  claim @boundary.is_between_games(games, result.1) and @is_report(games[..result.1], result.0)
+  claim result.1 == games.size or @is_enough(result.0.bad_games.size)
 
   var report = Report {}, at: Size = 0
-  while at < games.size {
+  while at < games.size and not @is_enough(report.bad_games.size) {
     invariant at <= games.size and @boundary.is_between_games(games, at)
 
     // `report` covers the games before `at`.
@@ -55,24 +57,26 @@ fn Auditor.read_games(self, games: [u8], min_size: Size) -> Report {
         [],
       )
       report.game_count += @boundary.count_games(games[at..end])
+      at = end
     } else {
-      @add_games(edit report, games[..end], at)
+      at = @add_games(edit report, games[..end], at)
     }
-
-    at = end
   }
 
-  report
+  (report, at)
 }
 
-// Adds the games that begin at `from` or later, one at a time.
-fn Auditor.add_games(self, edit report: Report, games: [u8], from: Size) {
+// Adds the games that begin at `from` or later, one at a time, until enough are bad. Returns where
+// the last one ends.
+fn Auditor.add_games(self, edit report: Report, games: [u8], from: Size) -> Size {
   proved require from <= games.size, @boundary.is_between_games(games, from)
   proved require @is_report(games[..from], report)
-  claim @is_report(games, report)
+  claim @boundary.is_between_games(games, result) and @is_report(games[..result], report)
+  claim result == games.size or @is_enough(report.bad_games.size)
+  claim result > from or from == games.size or @is_enough((old report).bad_games.size)
 
   var at = from
-  while at < games.size {
+  while at < games.size and not @is_enough(report.bad_games.size) {
     invariant at <= games.size and @boundary.is_between_games(games, at)
 
     // `report` covers the games before `at`.
@@ -83,6 +87,8 @@ fn Auditor.add_games(self, edit report: Report, games: [u8], from: Size) {
     @add_game(edit report, at, end - at, @read_game(games[at..end]))
     at = end
   }
+
+  at
 }
 
 // Counts the game at `position`, and lists it if it's bad. `verdict` is on that game alone.

@@ -17,7 +17,7 @@ test "the report is the plain reader's, however long the runs are" (seed: u32, s
   var rng = random.new(seed)
   league = any_league(edit rng)
   log = league.any_log(edit rng, size)
-  expect league.auditor().read_games(log, run % 20) == league.audit(log)
+  expect league.auditor().read_games(log, run % 20) == (league.audit(log), log.size)
 }
 
 test "a game may finish in a state other than the start, in the middle of a run" {

@@ -100,3 +100,36 @@ test "a limited report is the plain reader's, whole or in shuffled pieces" (
   rng.shuffle(edit places)
   expect auditor.audit_in_pieces(log, places) == league.audit(log)
 }
+
+test "reading stops at the end of the last game that's wanted, however long the runs are" (
+  seed: u32,
+  size: u8,
+  run: u8,
+) {
+  var rng = random.new(seed)
+  (league, log) = any_limited_audit(edit rng, size)
+  plain = league.audit(log)
+  (report, end) = league.auditor().read_games(log, run % 20)
+  expect report.game_count == plain.game_count and report.bad_games == plain.bad_games
+  expect end
+    == if plain.is_limit_reached and plain.bad_games.last() is some(last) {
+      last.position + last.size
+    } else {
+      log.size
+    }
+}
+
+test "a piece that's read in parts gives the same limited report" (seed: u32, size: u8, part: u8) {
+  var rng = random.new(seed)
+  (league, log) = any_limited_audit(edit rng, size)
+  auditor = league.auditor()
+  stretch = auditor.read_in_parts(log, part % 40 + 1)
+  expect auditor.join([PieceAudit { position: 0, size: log.size, stretch }], log.size)
+    == league.audit(log)
+}
+
+test "a piece of nothing but bad games keeps no more than are wanted" {
+  auditor = goals(each(Boundary.opens('('), Boundary.closes(')'))).auditor().with_limit(3)
+  piece = auditor.audit_piece(99, "(x)".repeat(each(10, audit_part_size)))
+  expect piece.stretch.bad_count() == 3
+}

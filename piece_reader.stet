@@ -52,6 +52,21 @@ spec fn Auditor.is_stretch(self, events: [u8], stretch: Stretch) -> Bool {
     and if stretch.rest is some(tally) { @is_tally(events[stretch.lead.size..], tally) }
 }
 
+// The tally covers all of these events, or else the first of them, in which it has enough bad
+// games.
+spec fn Auditor.has_tallied(self, events: [u8], tally: Tally) -> Bool {
+  tally.size() <= events.size
+    and @is_tally(events[..tally.size()], tally)
+    and (tally.size() == events.size or @is_enough(tally.report.bad_games.size))
+}
+
+// The same, for a stretch.
+spec fn Auditor.has_read(self, events: [u8], stretch: Stretch) -> Bool {
+  stretch.size() <= events.size
+    and @is_stretch(events[..stretch.size()], stretch)
+    and (stretch.size() == events.size or @is_enough(stretch.bad_count()))
+}
+
 // `earlier` covers the first of these events, and `later` covers the rest.
 spec fn Auditor.are_stretches(self, events: [u8], earlier: Stretch, later: Stretch) -> Bool {
   earlier.size() <= events.size

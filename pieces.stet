@@ -3,20 +3,23 @@
 // A cut is a place where a boundary separates two games. The events before a piece's first cut
 // belong to a game that began earlier, so they're judged from every state. From that cut on, the
 // piece reads like a log of its own, whose last game may go on in the next piece.
+//
+// Once a piece has enough bad games after that cut, none of its later games can be listed, whatever
+// comes before it. So its audit stops there, and is just the audit of a shorter piece.
 
 part of scoring_log
 
 // All that a report needs from a piece, so its events are never needed again. It only has a meaning
 // for the auditor that made it.
 pub type PieceAudit { pub readonly position: Size, pub readonly size: Size, stretch: Stretch }
-  claim @stretch.size() == @size and @stretch.fits()
+  claim @stretch.size() <= @size and @stretch.fits()
 
 // Audits the piece that has `position` events before it. That needs nothing from the rest of the
 // log, so pieces can be audited in any order, on any thread. A large one is shared with any cores
 // that are idle.
 pub fn Auditor.audit_piece(self, position: Size, piece: [u8]) -> PieceAudit {
   claim result.position == position and result.size == piece.size
-  claim @is_stretch(piece, result.stretch)
+  claim @has_read(piece, result.stretch)
   claim never panics
   claim terminates
 
@@ -32,7 +35,7 @@ spec fn holders(pieces: [PieceAudit], at: Int) -> Int {
 spec fn Auditor.are_pieces_of(self, log: [u8], pieces: [PieceAudit]) -> Bool {
   every piece in pieces {
     if piece.position + piece.size <= log.size {
-      @is_stretch(log[piece.position..piece.position + piece.size], piece.stretch)
+      @has_read(log[piece.position..piece.position + piece.size], piece.stretch)
     }
   }
 }
@@ -69,7 +72,7 @@ pub fn Auditor.join(self, pieces: [PieceAudit], log_size: Size) -> Report fails 
   var tally = @new_tally()
   for k, span in ordered {
     // `tally` covers the pieces before this one.
-    invariant tally.size() == end_before(ordered, k) and tally.fits()
+    invariant tally.size() <= end_before(ordered, k) and tally.fits()
     invariant every log: [u8] {
       if log.size == log_size and @are_pieces_of(log, pieces) {
         @is_tally(log[..end_before(ordered, k)], tally)
@@ -85,6 +88,11 @@ pub fn Auditor.join(self, pieces: [PieceAudit], log_size: Size) -> Report fails 
 
 // What some neighboring events do, wherever they are in a log. `rest` is none if they have no cut.
 type Stretch { lead: Lead, rest: Tally? }
+
+// The number of bad games that lie wholly in it.
+fn Stretch.bad_count(self) -> Size {
+  if @rest is some(tally) { tally.report.bad_games.size } else { 0 }
+}
 
 // The events before a stretch's first cut, with their verdict from each state.
 type Lead { size: Size, verdicts: [Verdict; max_states] }
@@ -108,7 +116,7 @@ const max_held_parts = 512
 // huge game is shared too.
 fn Auditor.read_in_parts(self, events: [u8], min_size: Size) -> Stretch {
   require min_size > 0
-  claim @is_stretch(events, result)
+  claim @has_read(events, result)
   claim never panics
 
   if events.size <= min_size { return @read_stretch(events) }
@@ -129,6 +137,7 @@ fn Auditor.read_in_parts(self, events: [u8], min_size: Size) -> Stretch {
     prove @is_stretch(both[..whole.size()], whole) and @is_stretch(both[whole.size()..], part)
     @merge(edit whole, part)
     prove @is_stretch(both, whole)
+    if @is_enough(whole.bad_count()) { break }
   }
 
   whole
@@ -136,7 +145,7 @@ fn Auditor.read_in_parts(self, events: [u8], min_size: Size) -> Stretch {
 
 // Audits `events` on one thread.
 fn Auditor.read_stretch(self, events: [u8]) -> Stretch {
-  claim @is_stretch(events, result)
+  claim @has_read(events, result)
 
   first_cut = @boundary.first_cut(events)
     else return Stretch { lead: @read_lead(events), rest: none }
@@ -158,15 +167,18 @@ fn Auditor.read_lead(self, events: [u8]) -> Lead {
 }
 
 fn Auditor.read_tally(self, events: [u8]) -> Tally {
-  claim @is_tally(events, result)
+  claim @has_tallied(events, result)
 
   last_cut = @boundary.last_cut(events) else 0
-  Tally {
-    report: @read_games(events[..last_cut], run_size),
-    reported_size: last_cut,
-    open_size: events.size - last_cut,
-    open_verdict: @read_game(events[last_cut..]),
+  (report, reported_size) = @read_games(events[..last_cut], run_size)
+  end = if @is_enough(report.bad_games.size) {
+    @boundary.size_to_show(reported_size)
+  } else {
+    events.size
   }
+
+  open = events[reported_size..end]
+  Tally { report, reported_size, open_size: open.size, open_verdict: @read_game(open) }
 }
 
 // Returns the verdict on `size` events that have the verdict `earlier`, followed by these.
