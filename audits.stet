@@ -22,9 +22,7 @@ pub fn Auditor.audit(self, log: [u8]) -> Report {
   claim never panics
   claim terminates
 
-  var tally = @new_tally()
-  @extend(edit tally, @read_in_parts(log, audit_part_size))
-  @finish(tally)
+  @audit_in_batches(log, @batch_size())
 }
 
 // Long enough that starting a run costs little, and short enough that reading one again does.

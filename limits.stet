@@ -21,6 +21,49 @@ pub fn Auditor.with_limit(take self, limit: Size) -> Auditor fails ZeroLimit {
 
 fn Auditor.is_enough(self, bad_count: Size) -> Bool { @limit is some(limit) and bad_count >= limit }
 
+// The parts that are read together can't see each other's bad games, so each may find a whole
+// limit's worth. This many still keep the cores evenly busy.
+const parts_per_batch = 64
+
+// How many events to read between one look at the limit and the next.
+fn Auditor.batch_size(self) -> Size {
+  if @limit is none { Size.largest() } else { parts_per_batch * audit_part_size }
+}
+
+// Audits a whole log, `size` events at a time, and stops after a batch that brings enough bad
+// games. Unlike a piece, a log is known to begin with a game, so that game counts too.
+fn Auditor.audit_in_batches(self, log: [u8], size: Size) -> Report {
+  require size > 0
+  claim @is_audit(log, result)
+  claim never panics
+
+  var tally = @new_tally(), at: Size = 0
+  while at < log.size and not @is_enough(tally.report.bad_games.size) {
+    batch = log[at..].first_items(size)
+    @extend(edit tally, @read_in_parts(batch, audit_part_size))
+    at += batch.size
+  }
+
+  @finish(tally)
+}
+
+// Audits a piece in the same way.
+fn Auditor.read_in_batches(self, events: [u8], size: Size) -> Stretch {
+  require size > 0
+  claim @has_read(events, result)
+  claim never panics
+
+  var at = min(size, events.size)
+  var whole = @read_in_parts(events[..at], audit_part_size)
+  while at < events.size and not @is_enough(whole.bad_count()) {
+    batch = events[at..].first_items(size)
+    @merge(edit whole, @read_in_parts(batch, audit_part_size))
+    at += batch.size
+  }
+
+  whole
+}
+
 // Returns the report on a log. The tally covers all of it, or else enough bad games.
 fn Auditor.finish(self, take tally: Tally) -> Report {
   if not @is_enough(tally.report.bad_games.size) { @end_game(edit tally) }

@@ -119,17 +119,30 @@ test "reading stops at the end of the last game that's wanted, however long the 
     }
 }
 
-test "a piece that's read in parts gives the same limited report" (seed: u32, size: u8, part: u8) {
+test "the size of the parts or batches doesn't change a limited report" (
+  seed: u32,
+  size: u8,
+  part: u8,
+) {
   var rng = random.new(seed)
   (league, log) = any_limited_audit(edit rng, size)
   auditor = league.auditor()
-  stretch = auditor.read_in_parts(log, part % 40 + 1)
-  expect auditor.join([PieceAudit { position: 0, size: log.size, stretch }], log.size)
-    == league.audit(log)
+  expected = league.audit(log)
+  step: Size = part % 40 + 1
+  expect auditor.audit_in_batches(log, step) == expected
+  for stretch in [auditor.read_in_parts(log, step), auditor.read_in_batches(log, step)] {
+    expect auditor.join([PieceAudit { position: 0, size: log.size, stretch }], log.size) == expected
+  }
 }
 
 test "a piece of nothing but bad games keeps no more than are wanted" {
   auditor = goals(each(Boundary.opens('('), Boundary.closes(')'))).auditor().with_limit(3)
   piece = auditor.audit_piece(99, "(x)".repeat(each(10, audit_part_size)))
   expect piece.stretch.bad_count() == 3
+}
+
+test "a piece isn't read past the batch that brings enough bad games" {
+  piece = "(x)(G)(x)" + "(G)".repeat(100)
+  tally = limited_to(2).read_in_batches(piece, 4).rest else panic("the piece has a cut")
+  expect tally.reported_size + tally.open_size == 12
 }

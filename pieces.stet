@@ -23,7 +23,7 @@ pub fn Auditor.audit_piece(self, position: Size, piece: [u8]) -> PieceAudit {
   claim never panics
   claim terminates
 
-  PieceAudit { position, size: piece.size, stretch: @read_in_parts(piece, audit_part_size) }
+  PieceAudit { position, size: piece.size, stretch: @read_in_batches(piece, @batch_size()) }
 }
 
 // The number of pieces that hold the position `at`.
