@@ -9,9 +9,9 @@ ZeroLimit is Shown {
 }
 
 // Returns the same auditor, except that it stops at a log's first `limit` bad games.
-pub fn Auditor.with_limit(take self, limit: Size) -> Auditor fails ZeroLimit {
+pub fn Auditor.with_limit(self, limit: Size) -> Auditor fails ZeroLimit {
   claim succeeds == (limit > 0)
-  claim if succeeds { result == Auditor { ..old self, limit } }
+  claim if succeeds { result == Auditor { ..self, limit } }
   claim never panics
   claim terminates
 
