@@ -108,3 +108,71 @@ test "--games is a file's name unless it comes first" with scenarios {
     }
   })
 }
+
+const five_lines = "(kpG|kt)\n(kp|kt)G\n(kp\n(kp|kt)\n(kp|k"
+
+test "--limit applies to each file, and says where it stopped" with scenarios {
+  files: List<(Str, [u8])> = [("a.log", five_lines), ("b.log", "(kpG|kt)\n")]
+  scenarios.run(main, autostart: false, files: files, () => {
+    stopped = "a.log game 2 is impossible at byte 16: a goal after the final whistle\n"
+      + "a.log game 3 is impossible at byte 21: the end of a line in the first half\n"
+      + "a.log stopped at game 3, bad: 2\n"
+    expect run_command("--games --limit 2 a.log b.log")
+      == CommandResult { exit_code: 1, stdout: stopped + "b.log games: 1, bad: 0\n" }
+    expect run_command("--games --limit 2 a.log a.log")
+      == CommandResult { exit_code: 1, stdout: stopped + stopped }
+  })
+}
+
+test "a limit that isn't reached changes nothing" with scenarios {
+  files: List<(Str, [u8])> = [("a.log", five_lines), ("b.log", "(kpG|kt)\n")]
+  limit = each("4", "004", "1000000000")
+  scenarios.run(main, autostart: false, files: files, () => {
+    expect run_command("--games --limit {limit} a.log") == run_command("--games a.log")
+    expect run_command("--games --limit 1 b.log")
+      == CommandResult { stdout: "b.log games: 1, bad: 0\n" }
+    expect run_command("--games --limit 1") == CommandResult {}
+  })
+}
+
+test "a limit that's missing or wrong is refused, and nothing is audited" with scenarios {
+  rest = each(
+    "",
+    " a.log",
+    " 0 a.log",
+    " -1 a.log",
+    " +1 a.log",
+    " 1.5 a.log",
+    " 1,000 a.log",
+    " 1000000001 a.log",
+    " 18446744073709551617 a.log",
+  )
+
+  scenarios.run(main, autostart: false, files: [("a.log", five_lines)], () => {
+    expect run_command("--games --limit{rest}") == CommandResult {
+      exit_code: 2,
+      stderr: "error: --limit needs a whole number from 1 to 1000000000\n",
+    }
+  })
+}
+
+test "a game's number is its line's, even after a blank line or two matches" with scenarios {
+  log = "(kp|kt)\n\n(kp|kt)(kp|kt)\nG\n"
+  scenarios.run(main, autostart: false, files: [("c.log", log)], () => {
+    expect run_command("--games --limit 1 c.log") == CommandResult {
+      exit_code: 1,
+      stdout: "c.log game 4 is impossible at byte 24: a goal after the final whistle\n"
+        + "c.log stopped at game 4, bad: 1\n",
+    }
+  })
+}
+
+test "--limit is a file's name unless it's directly after --games" with scenarios {
+  scenarios.run(main, autostart: false, files: [("good", "(k|k)")], () => {
+    stderr = "error: \"--limit\": no such file or folder\n"
+    expect run_command("--games good --limit")
+      == CommandResult { exit_code: 1, stdout: audit_of(:good), stderr }
+    expect run_command("--limit good")
+      == CommandResult { exit_code: 1, stdout: Given.good.stdout, stderr }
+  })
+}
