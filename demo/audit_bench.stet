@@ -1,4 +1,5 @@
-// Times audits of football archives, each against a check of a clean log of the same size.
+// Times audits of football archives, each against a check of a clean log of the same size. Each
+// is audited both in full and with a limit.
 
 import parallel
 import scoring_log { Auditor, Report }
@@ -8,18 +9,20 @@ import ./games
 const archive_size = 400_000_000
 const piece_size = 1_000_000
 const round_count = 10
+const limit = 100
 
 table Archive | description: Str {
   invented    | "invented games, 300 of them bad"
   short       | "games of 8 events, 300 of them bad"
   all_bad     | "invented games, all of them bad"
+  short_bad   | "games of 2 events, all of them bad"
   huge        | "one huge game, which is bad"
 }
 
 fn Archive.clean_log(self) -> List<u8> {
   match self {
     :invented | :all_bad => games.invent(1, archive_size)
-    :short => "(kp|kt)\n".repeat(archive_size / 8).into_bytes()
+    :short | :short_bad => "(kp|kt)\n".repeat(archive_size / 8).into_bytes()
     :huge => "(k{"p".repeat(archive_size)}|k)\n".into_bytes()
   }
 }
@@ -58,13 +61,24 @@ fn counts(report: Report) -> Text { "games: {report.game_count}, bad: {report.ba
 fn main() {
   rules = football.rules()
   auditor = football.auditor()
+  limited = auditor.with_limit(limit)
   for archive in Archive.all {
     Console.print(archive.description)
     var log = archive.clean_log()
     time("check when clean", () => "{rules.check(log)}")
 
-    spoil(edit log, gap: if archive is :all_bad { 1 } else { log.size.ceil_div(300) })
-    time("audit whole", () => counts(auditor.audit(log)))
-    time("audit in pieces", () => counts(audit_in_pieces(auditor, log)))
+    time("limit when clean", () => counts(limited.audit(log)))
+
+    // A full report on this one would take 8 GB.
+    if archive is :short_bad {
+      log = "G\n".repeat(archive_size / 2).into_bytes()
+    } else {
+      spoil(edit log, gap: if archive is :all_bad { 1 } else { log.size.ceil_div(300) })
+      time("audit whole", () => counts(auditor.audit(log)))
+      time("audit in pieces", () => counts(audit_in_pieces(auditor, log)))
+    }
+
+    time("limit whole", () => counts(limited.audit(log)))
+    time("limit in pieces", () => counts(audit_in_pieces(limited, log)))
   }
 }
