@@ -13,7 +13,7 @@ const broken: State = 15
 data League { moves: List<Move>, boundary: Boundary, finishing: List<State> }
 
 // This has its own table, so it shares nothing with the package but the league.
-fn League.audit_plainly(self, log: [u8]) -> Report {
+fn League.audit_plainly(self, log: [u8], limit: Size? = none) -> Report {
   var next = [[broken; 256]; 16]
   for move in @moves { next[move.from][move.event] = move.to }
 
@@ -33,6 +33,7 @@ fn League.audit_plainly(self, log: [u8]) -> Report {
     if fault is some(found) {
       size = at + 1 - position
       report.bad_games.push(BadGame { number: report.game_count, position, size, fault: found })
+      if limit == report.bad_games.size { return Report { ..report, is_limit_reached: true } }
     }
 
     (position, state, fault) = (at + 1, start, none)
@@ -41,10 +42,19 @@ fn League.audit_plainly(self, log: [u8]) -> Report {
   report
 }
 
-// Audits a log whole and in shuffled pieces, and returns the report that they all agree on.
+// Compares a full audit, and one with any limit up to just over the number of bad games. Returns
+// the full report.
 fn League.compare(self, log: [u8], edit rng: random.Rng) -> Report {
-  plain = @audit_plainly(log)
-  auditor = Auditor.new(Rules.new(start, broken, @moves), @boundary, @finishing)
+  full = @compare_under(none, log, edit rng)
+  _ = @compare_under(Size(rng.between(1, full.bad_games.size + 1)), log, edit rng)
+  full
+}
+
+// Audits a log whole and in shuffled pieces, and returns the report that they all agree on.
+fn League.compare_under(self, limit: Size?, log: [u8], edit rng: random.Rng) -> Report {
+  plain = @audit_plainly(log, limit)
+  var auditor = Auditor.new(Rules.new(start, broken, @moves), @boundary, @finishing)
+  if limit is some(count) { auditor = auditor.with_limit(count) }
   if auditor.audit(log) != plain { panic("the whole log's report isn't the plain reader's") }
 
   // With few pieces, the cores also share the work on each one.
@@ -116,6 +126,12 @@ fn compare_extremes(league: League, edit rng: random.Rng) {
   expect_counts(league.compare("(x)".repeat(2_000_000), edit rng), 2_000_000, bad_count: 2_000_000)
 }
 
+// A full report on these would take over 5 GB.
+fn compare_only_bad_games(league: League, edit rng: random.Rng) {
+  log = "(x)".repeat(133_333_334)
+  expect_counts(league.compare_under(100, log, edit rng), 100, bad_count: 100)
+}
+
 fn compare_football(edit rng: random.Rng) {
   var log = games.invent(3, 400_000_000)
   game_count = log.count(event => event == Event.line_end.byte)
@@ -160,6 +176,8 @@ pub fn compare_all(edit rng: random.Rng) {
   compare_short_games(edit rng)
   compare_extremes(goals(:opens('(')), edit rng)
   compare_extremes(goals(:closes(')')), edit rng)
+  compare_only_bad_games(goals(:opens('(')), edit rng)
+  compare_only_bad_games(goals(:closes(')')), edit rng)
   compare_football(edit rng)
   for alphabet in Alphabet.all {
     for game_size in [10, 3000, 300_000] {
