@@ -17,27 +17,20 @@ fn Auditor.audit_in_pieces(self, log: [u8], places: [(Size, Size)]) -> Report fa
   }
 
   report = @join(pieces, log.size)
-  proof has_one_report(
-    self,
-    log,
-    report.game_count,
-    report.bad_games,
-    @audit(log).game_count,
-    @audit(log).bad_games,
-  )
+  proof has_one_audit(self, log, report, @audit(log))
   report
 }
 
 // A game is listed once if `check` finds fault with it alone, or ends it in a state where it may
-// not finish. Otherwise it isn't listed at all.
+// not finish. Otherwise it isn't listed at all. Only a limit can leave a bad game out.
 pub proof fn just_the_bad_games_are_listed(auditor: Auditor, log: [u8], from: Size, to: Size) {
-  require auditor.boundary.is_game(log, from, to)
+  require auditor.boundary.is_game(log, from, to), to <= auditor.audit(log).extent(log)
 
   spec is_good = auditor.rules.check(log[from..to]) is :possible(end) and auditor.may_finish[end]
   claim auditor.audit(log).bad_games.count(game => game.position == from) == Int(not is_good)
 
   report = auditor.audit(log)
-  lists_once(auditor, log, report.game_count, report.bad_games, from, to)
+  lists_once(auditor, log[..report.extent(log)], report.game_count, report.bad_games, from, to)
   if auditor.rules.check(log[from..to]) is :impossible(bad) {
     ends_broken(auditor.rules, auditor.rules.start, log[from..to], 0, bad)
   }
@@ -62,7 +55,8 @@ pub proof fn each_entry_is_right(auditor: Auditor, log: [u8], index: Size) {
       and found.state == bad.state
   }
 
-  lists_games(auditor, log, report.game_count, report.bad_games)
+  lists_games(auditor, log[..report.extent(log)], report.game_count, report.bad_games)
+  starts_in_prefix(auditor.boundary, log, report.extent(log), game.position)
   events = log[game.position..game.position + game.size]
   if game.fault is :impossible(found) {
     never_was_broken(auditor.rules, events, found.position - game.position)
@@ -72,11 +66,38 @@ pub proof fn each_entry_is_right(auditor: Auditor, log: [u8], index: Size) {
   }
 }
 
-// Every game is counted, whether it's good or bad.
+// Every game is counted, whether it's good or bad, as far as the report goes.
 pub proof fn every_game_is_counted(auditor: Auditor, log: [u8]) {
-  claim auditor.audit(log).game_count == auditor.boundary.starts_before(log, log.size)
+  spec report = auditor.audit(log)
+  claim report.game_count == auditor.boundary.starts_before(log, report.extent(log))
 
-  lists_games(auditor, log, auditor.audit(log).game_count, auditor.audit(log).bad_games)
+  lists_games(auditor, log[..report.extent(log)], report.game_count, report.bad_games)
+  starts_in_prefix(auditor.boundary, log, report.extent(log), report.extent(log))
+}
+
+// An auditor with no limit never says that it has reached one. With a limit, it gives the full
+// report if that has fewer bad games. Otherwise it says so, and lists just the first of them.
+pub proof fn a_limit_keeps_the_first_games(auditor: Auditor, limit: Size, log: [u8]) {
+  require auditor.limit is none, limit > 0
+
+  spec full = auditor.audit(log)
+  spec limited = auditor.with_limit(limit).audit(log)
+  claim not full.is_limit_reached
+  claim limited.is_limit_reached == (full.bad_games.size >= limit)
+  claim if not limited.is_limit_reached { limited == full }
+  claim if limited.is_limit_reached {
+    limited.bad_games == full.bad_games[..limit]
+      and limited.game_count == full.bad_games[limit - 1].number
+  }
+
+  other = auditor.with_limit(limit)
+  lists_under_any_limit(auditor, other, log, full.game_count, full.bad_games)
+  agrees_with_longer(other, log, limited, log.size, full)
+}
+
+// The number of events that a report on `log` covers.
+spec fn Report.extent(self, log: [u8]) -> Int {
+  if @is_limit_reached and @bad_games.last() is some(last) { last.end() } else { log.size }
 }
 
 // The number of games that begin before `end`.
@@ -85,6 +106,33 @@ spec fn Boundary.starts_before(self, log: [u8], end: Int) -> Int {
     0
   } else {
     @starts_before(log, end - 1) + Int(@is_between_games(log, end - 1))
+  }
+}
+
+proof fn starts_in_prefix(boundary: Boundary, log: [u8], size: Int, end: Int) {
+  require end <= size, 0 <= size <= log.size
+
+  claim boundary.starts_before(log[..size], end) == boundary.starts_before(log, end)
+
+  if end > 0 { starts_in_prefix(boundary, log, size, end - 1) }
+}
+
+proof fn lists_under_any_limit(
+  auditor: Auditor,
+  other: Auditor,
+  log: [u8],
+  count: Int,
+  bad_games: [BadGame],
+) {
+  require other == Auditor { ..auditor, limit: other.limit }, auditor.lists(log, count, bad_games)
+
+  claim other.lists(log, count, bad_games)
+  decreases log.size
+
+  if log.size > 0 {
+    from = auditor.boundary.last_start(log)
+    kept = bad_games.size - Int(not auditor.is_good(log[from..]))
+    lists_under_any_limit(auditor, other, log[..from], count - 1, bad_games[..kept])
   }
 }
 
@@ -125,6 +173,73 @@ proof fn lists_once(
   kept = bad_games.size - Int(not auditor.is_good(log[last..]))
   if to < log.size {
     lists_once(auditor, log[..last], count - 1, bad_games[..kept], from, to)
+  }
+}
+
+// There's only one thing that a caller can be told about a log, whatever the limit is.
+proof fn has_one_audit(auditor: Auditor, log: [u8], report: Report, other: Report) {
+  require auditor.is_audit(log, report), auditor.is_audit(log, other)
+
+  claim report == other
+
+  if report.extent(log) <= other.extent(log) {
+    agrees_with_longer(auditor, log, report, other.extent(log), other)
+  } else {
+    agrees_with_longer(auditor, log, other, report.extent(log), report)
+  }
+}
+
+// A report on the first `size` events begins with the games of an audit that went no further.
+proof fn agrees_with_longer(
+  auditor: Auditor,
+  log: [u8],
+  report: Report,
+  size: Int,
+  longer: Report,
+) {
+  require auditor.is_audit(log, report), report.extent(log) <= size <= log.size
+  require auditor.is_report(log[..size], longer)
+
+  claim report.bad_games.size <= longer.bad_games.size
+  claim report.bad_games == longer.bad_games[..report.bad_games.size]
+  claim if not report.is_limit_reached {
+    report.game_count == longer.game_count and report.bad_games == longer.bad_games
+  }
+
+  lists_prefix(
+    auditor,
+    log[..size],
+    longer.game_count,
+    longer.bad_games,
+    report.extent(log),
+    report.game_count,
+    report.bad_games,
+  )
+}
+
+// The bad games before a cut are the first of the whole log's.
+proof fn lists_prefix(
+  auditor: Auditor,
+  log: [u8],
+  count: Int,
+  all: [BadGame],
+  cut: Int,
+  early_count: Int,
+  early: [BadGame],
+) {
+  require auditor.lists(log, count, all), auditor.boundary.is_between_games(log, cut)
+  require auditor.lists(log[..cut], early_count, early)
+
+  claim early.size <= all.size and early == all[..early.size]
+  claim if cut == log.size { early_count == count and early == all }
+  decreases log.size
+
+  if cut == log.size {
+    has_one_report(auditor, log, count, all, early_count, early)
+  } else {
+    from = auditor.boundary.last_start(log)
+    kept = all.size - Int(not auditor.is_good(log[from..]))
+    lists_prefix(auditor, log[..from], count - 1, all[..kept], cut, early_count, early)
   }
 }
 

@@ -39,8 +39,14 @@ fn Auditor.audit_in_batches(self, log: [u8], size: Size) -> Report {
 
   var tally = @new_tally(), at: Size = 0
   while at < log.size and not @is_enough(tally.report.bad_games.size) {
+    invariant at <= log.size and @has_tallied(log[..at], tally) and tally.fits()
+    decreases log.size - at
+
     batch = log[at..].first_items(size)
-    @extend(edit tally, @read_in_parts(batch, audit_part_size))
+    stretch = @read_in_parts(batch, audit_part_size)
+    prove @are_tally_and_stretch(log[..at + stretch.size()], tally, stretch)
+    @extend(edit tally, stretch)
+    prove @is_tally(log[..at + stretch.size()], tally)
     at += batch.size
   }
 
@@ -56,8 +62,15 @@ fn Auditor.read_in_batches(self, events: [u8], size: Size) -> Stretch {
   var at = min(size, events.size)
   var whole = @read_in_parts(events[..at], audit_part_size)
   while at < events.size and not @is_enough(whole.bad_count()) {
+    invariant at <= events.size and @has_read(events[..at], whole)
+    decreases events.size - at
+
     batch = events[at..].first_items(size)
-    @merge(edit whole, @read_in_parts(batch, audit_part_size))
+    stretch = @read_in_parts(batch, audit_part_size)
+    spec both = events[..at + stretch.size()]
+    prove @are_stretches(both, whole, stretch)
+    @merge(edit whole, stretch)
+    prove @is_stretch(both, whole)
     at += batch.size
   }
 
@@ -66,10 +79,41 @@ fn Auditor.read_in_batches(self, events: [u8], size: Size) -> Stretch {
 
 // Returns the report on a log. The tally covers all of it, or else enough bad games.
 fn Auditor.finish(self, take tally: Tally) -> Report {
+  proved require tally.size() <= Size.largest(), tally.fits()
+  claim every log: [u8] {
+    if @has_tallied(log, old tally) { @is_audit(log, result) }
+  }
+
+  claim never panics
+
+  spec given = tally
   if not @is_enough(tally.report.bad_games.size) { @end_game(edit tally) }
+
+  spec all = tally.report
+  spec covered = tally.reported_size
+  prove every log: [u8] {
+    if @has_tallied(log, given) {
+      @boundary.is_between_games(log, covered)
+        and @is_report(log[..covered], all)
+        and (covered == log.size or @is_enough(all.bad_games.size))
+    }
+  }
 
   var bad_games = take tally.report.bad_games
   if @limit is some(limit) and bad_games.size >= limit {
+    prove every log: [u8] {
+      if @has_tallied(log, given) {
+        @boundary.is_between_games(log, bad_games[limit - 1].end())
+          and @lists(
+            log[..bad_games[limit - 1].end()],
+            bad_games[limit - 1].number,
+            bad_games[..limit],
+          )
+      }
+    } by {
+      lists_first_games(self, log[..covered], all.game_count, all.bad_games, limit)
+    }
+
     bad_games.truncate(limit)
     return Report { game_count: bad_games[limit - 1].number, bad_games, is_limit_reached: true }
   }

@@ -80,6 +80,12 @@ pub fn Auditor.join(self, pieces: [PieceAudit], log_size: Size) -> Report fails 
     }
 
     @extend(edit tally, pieces[span.index].stretch)
+    prove every log: [u8] {
+      if log.size == log_size and @are_pieces_of(log, pieces) {
+        @has_tallied(log[..span.position + span.size], tally)
+      }
+    }
+
     if @is_enough(tally.report.bad_games.size) { break }
   }
 
@@ -132,7 +138,7 @@ fn Auditor.read_in_parts(self, events: [u8], min_size: Size) -> Stretch {
     // `whole` covers the parts before this one.
     invariant @is_stretch(events.first_items(k * size), whole)
 
-    spec both = events.first_items((k + 1) * size)
+    spec both = events[..k * size + part.size()]
     prove whole.size() == k * size and k * size <= both.size
     prove @is_stretch(both[..whole.size()], whole) and @is_stretch(both[whole.size()..], part)
     @merge(edit whole, part)
@@ -197,6 +203,7 @@ fn Auditor.merge(self, edit stretch: Stretch, take later: Stretch) {
   proved require stretch.size() + later.size() <= Size.largest(), stretch.fits(), later.fits()
   claim never panics
 
+  claim stretch.bad_count() >= later.bad_count()
   claim every events: [u8] {
     if @are_stretches(events, old stretch, later) { @is_stretch(events, stretch) }
   }
@@ -228,6 +235,7 @@ fn Auditor.extend(self, edit tally: Tally, later: Stretch) {
   claim never panics
 
   claim tally.size() == (old tally).size() + later.size() and tally.fits()
+  claim tally.report.bad_games.size >= later.bad_count()
   claim every events: [u8] {
     if @are_tally_and_stretch(events, old tally, later) { @is_tally(events, tally) }
   }

@@ -178,3 +178,21 @@ proof fn reports_join(
     }
   }
 }
+
+// The first `kept` bad games of a log are those of the events up to the end of the last one.
+proof fn lists_first_games(auditor: Auditor, log: [u8], count: Int, all: [BadGame], kept: Int) {
+  require auditor.lists(log, count, all), 0 < kept <= all.size
+
+  spec last = all[kept - 1]
+  claim auditor.boundary.is_between_games(log, last.end())
+  claim auditor.lists(log[..last.end()], last.number, all[..kept])
+
+  decreases log.size
+
+  from = auditor.boundary.last_start(log)
+  if auditor.is_good(log[from..]) {
+    lists_first_games(auditor, log[..from], count - 1, all, kept)
+  } else if kept < all.size {
+    lists_first_games(auditor, log[..from], count - 1, all[..all.size - 1], kept)
+  }
+}
