@@ -56,7 +56,6 @@ pub proof fn each_entry_is_right(auditor: Auditor, log: [u8], index: Size) {
   }
 
   lists_games(auditor, log[..report.extent(log)], report.game_count, report.bad_games)
-  starts_in_prefix(auditor.boundary, log, report.extent(log), game.position)
   events = log[game.position..game.position + game.size]
   if game.fault is :impossible(found) {
     never_was_broken(auditor.rules, events, found.position - game.position)
@@ -72,7 +71,6 @@ pub proof fn every_game_is_counted(auditor: Auditor, log: [u8]) {
   claim report.game_count == auditor.boundary.starts_before(log, report.extent(log))
 
   lists_games(auditor, log[..report.extent(log)], report.game_count, report.bad_games)
-  starts_in_prefix(auditor.boundary, log, report.extent(log), report.extent(log))
 }
 
 // An auditor with no limit never says that it has reached one. With a limit, it gives the full
@@ -90,9 +88,7 @@ pub proof fn a_limit_keeps_the_first_games(auditor: Auditor, limit: Size, log: [
       and limited.game_count == full.bad_games[limit - 1].number
   }
 
-  other = auditor.with_limit(limit)
-  lists_under_any_limit(auditor, other, log, full.game_count, full.bad_games)
-  agrees_with_longer(other, log, limited, log.size, full)
+  agrees_with_longer(auditor.with_limit(limit), log, limited, log.size, full)
 }
 
 // The number of events that a report on `log` covers.
@@ -106,33 +102,6 @@ spec fn Boundary.starts_before(self, log: [u8], end: Int) -> Int {
     0
   } else {
     @starts_before(log, end - 1) + Int(@is_between_games(log, end - 1))
-  }
-}
-
-proof fn starts_in_prefix(boundary: Boundary, log: [u8], size: Int, end: Int) {
-  require end <= size, 0 <= size <= log.size
-
-  claim boundary.starts_before(log[..size], end) == boundary.starts_before(log, end)
-
-  if end > 0 { starts_in_prefix(boundary, log, size, end - 1) }
-}
-
-proof fn lists_under_any_limit(
-  auditor: Auditor,
-  other: Auditor,
-  log: [u8],
-  count: Int,
-  bad_games: [BadGame],
-) {
-  require other == Auditor { ..auditor, limit: other.limit }, auditor.lists(log, count, bad_games)
-
-  claim other.lists(log, count, bad_games)
-  decreases log.size
-
-  if log.size > 0 {
-    from = auditor.boundary.last_start(log)
-    kept = bad_games.size - Int(not auditor.is_good(log[from..]))
-    lists_under_any_limit(auditor, other, log[..from], count - 1, bad_games[..kept])
   }
 }
 

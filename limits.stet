@@ -39,14 +39,12 @@ fn Auditor.audit_in_batches(self, log: [u8], size: Size) -> Report {
 
   var tally = @new_tally(), at: Size = 0
   while at < log.size and not @is_enough(tally.report.bad_games.size) {
+    // `tally` covers the batches before `at`, unless it stopped in the last one.
     invariant at <= log.size and @has_tallied(log[..at], tally) and tally.fits()
     decreases log.size - at
 
     batch = log[at..].first_items(size)
-    stretch = @read_in_parts(batch, audit_part_size)
-    prove @are_tally_and_stretch(log[..at + stretch.size()], tally, stretch)
-    @extend(edit tally, stretch)
-    prove @is_tally(log[..at + stretch.size()], tally)
+    @extend(edit tally, @read_in_parts(batch, audit_part_size))
     at += batch.size
   }
 
@@ -62,15 +60,14 @@ fn Auditor.read_in_batches(self, events: [u8], size: Size) -> Stretch {
   var at = min(size, events.size)
   var whole = @read_in_parts(events[..at], audit_part_size)
   while at < events.size and not @is_enough(whole.bad_count()) {
+    // `whole` covers the batches before `at`, unless it stopped in the last one.
     invariant at <= events.size and @has_read(events[..at], whole)
     decreases events.size - at
 
     batch = events[at..].first_items(size)
     stretch = @read_in_parts(batch, audit_part_size)
-    spec both = events[..at + stretch.size()]
-    prove @are_stretches(both, whole, stretch)
+    prove @are_stretches(events[..at + stretch.size()], whole, stretch)
     @merge(edit whole, stretch)
-    prove @is_stretch(both, whole)
     at += batch.size
   }
 
@@ -91,16 +88,9 @@ fn Auditor.finish(self, take tally: Tally) -> Report {
 
   spec all = tally.report
   spec covered = tally.reported_size
-  prove every log: [u8] {
-    if @has_tallied(log, given) {
-      @boundary.is_between_games(log, covered)
-        and @is_report(log[..covered], all)
-        and (covered == log.size or @is_enough(all.bad_games.size))
-    }
-  }
-
   var bad_games = take tally.report.bad_games
   if @limit is some(limit) and bad_games.size >= limit {
+    // What's left is the report on the log up to the end of the last game that's kept.
     prove every log: [u8] {
       if @has_tallied(log, given) {
         @boundary.is_between_games(log, bad_games[limit - 1].end())

@@ -41,7 +41,7 @@ spec fn Auditor.are_pieces_of(self, log: [u8], pieces: [PieceAudit]) -> Bool {
 }
 
 // Joins the audits of a log's pieces, which may be in any order. Fails unless they cover the log
-// exactly once, even if the limit is reached before the place where they don't.
+// exactly once, even when the limit is reached before the place that's wrong.
 pub fn Auditor.join(self, pieces: [PieceAudit], log_size: Size) -> Report fails BadCover {
   claim if succeeds {
     every at: Size { holders(pieces, at) == Int(at < log_size) }
@@ -80,12 +80,6 @@ pub fn Auditor.join(self, pieces: [PieceAudit], log_size: Size) -> Report fails 
     }
 
     @extend(edit tally, pieces[span.index].stretch)
-    prove every log: [u8] {
-      if log.size == log_size and @are_pieces_of(log, pieces) {
-        @has_tallied(log[..span.position + span.size], tally)
-      }
-    }
-
     if @is_enough(tally.report.bad_games.size) { break }
   }
 
