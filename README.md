@@ -91,11 +91,24 @@ A log can be audited in pieces too, cut anywhere. Give each piece with its posit
 | Call | What it does |
 |-|-|
 | `Auditor.new(rules, boundary, finishing)` | Makes an auditor. Fails if `finishing` is empty, or has the broken state. |
+| `auditor.with_limit(limit)` | Returns an auditor that stops after that many bad games, as shown below. Fails if `limit` is 0. |
 | `auditor.audit(log)` | Audits a whole log, on all cores if it's over 128 KiB. The `Report` has the number of games, and the bad ones in the log's order. A `BadGame` has its number (from 1), its position, its size and its fault: its earliest impossible event, placed in the whole log, or else the state that it stops in. |
 | `auditor.audit_piece(position, piece)` | Audits one piece. A piece of over 128 KiB is shared with any idle cores. |
 | `auditor.join(audits, log_size)` | Returns the report, and ignores empty pieces. Unless the others cover the log exactly once, it fails with `:missing`, `:covered_twice` or `:beyond_end`, and the earliest such position. |
 
 Use the same rules and settings for all of a log's pieces and for their join. A join can't tell if you didn't, or if a piece's events came from another log, and its report may then be wrong.
+
+### Stopping after enough bad games
+An archive in the wrong form has nothing but bad games, and a few are enough to see why. Put these lines in place of the `match`:
+
+```stet
+  auditor = Auditor.new(rules, :opens('('), finishing: [stopped]).with_limit(2)
+  report = auditor.audit("(GG)(G)G(G(x)G)()")
+  if report.is_limit_reached { Console.print("stopped at game {report.game_count}") }
+```
+This prints `stopped at game 3`, and the report lists games 2 and 3. A log with fewer bad games than the limit gets its full report. Any other log reaches the limit, even if no bad game is left out. Its report then lists just that many, the first in the log, and `game_count` is the number of the last one.
+
+The limit is one of the auditor's settings, so use the same one for the pieces and for their join. A piece's audit stops when the piece has enough bad games, and the join stops adding pieces when the log has. But the join still has to be given every piece, and refuses them unless they cover the log exactly once.
 
 ## The demo
 demo/football.stet is a sample sport with all sixteen states: football with penalties, extra time and a shoot-out.
@@ -106,6 +119,8 @@ demo/football.stet is a sample sport with all sixteen states: football with pena
     tmp/demo tmp/game.log         # impossible at byte 8: a goal after the final whistle
     printf '(kp|kt)\n(kp|k' > tmp/games.log
     tmp/demo --games tmp/games.log  # game 2 is unfinished: it ends in the second half
+    printf '(kp|kt)\r\n(kp|kt)\r\n' > tmp/crlf.log
+    tmp/demo --games --limit 1 tmp/crlf.log  # lists game 1, then: stopped at game 1, bad: 1
 
     stet build demo/bench.stet -o tmp/bench
     tmp/bench                     # invents 400 MB of games in each of five sports, and times them
@@ -114,7 +129,9 @@ demo/football.stet is a sample sport with all sixteen states: football with pena
     stet build demo/audit_bench.stet -o tmp/audit_bench
     tmp/audit_bench               # times audits of 400 MB of football
 
-After `--games`, the demo audits each file, with a game on each line. It prints a line for each bad game and then the counts, and exits with 1 if any game is bad or any file can't be read.
+After `--games`, the demo audits each file, with a game on each line. It prints a line for each bad game and then the counts, and exits with 1 if any game is bad or any file can't be read. A blank line is a game too, and a line with two matches is one game, so a game's number is its line number.
+
+With `--limit N` directly after `--games`, it stops each file at its first N bad games, and then prints the game that it stopped at in place of the counts. If N is missing, or isn't a whole number from 1 to 1,000,000,000, it audits nothing and exits with 2.
 
 ## Speed
 These are typical times for 400 MB in memory, on four shared cores of a 2.7 GHz Xeon. They can vary by a third from run to run. A plain reader takes 620 ms.
@@ -141,6 +158,8 @@ These are the best of ten audits of 400 MB of football, on four shared cores of 
 
 An audit keeps nothing for a good game. Each bad game takes 40 bytes in the report, and about twice that while the report is made. A piece's result also takes a few hundred bytes of its own. An `Auditor` takes 132 KiB, so make it once.
 
+With a limit of 100, 400 MB of nothing but bad games of two events takes 0.1 ms whole, and 6 ms in pieces of 1 MB. Either way it needs under 5 MB beyond the log. A limited audit reads 8 MiB at a time, so it may read that far past the last game that it lists, and takes about a fifth longer than a full audit if it never stops. Each piece keeps its own first bad games, so small pieces gain less: in pieces of 64 KiB such a log takes about 20 ms and 40 MB.
+
 The shuffle is only used in an optimized build, and on x86-64 it takes AVX2.
 
 ## What's proved
@@ -154,11 +173,12 @@ These hold for every sport and every log, whether a shuffle takes one event or t
 - `Rules.new`, `check` and the three calls used together always end, and never panic. The vector loops allocate nothing.
 
 These hold for every audit. Its plain reader is in plain_auditor.stet, and the claims about several calls together are in audit_laws.stet.
-- An auditor has just the rules, the boundary and the finishing states that it was given, and is refused in just the two cases above.
-- `audit` counts every game, and lists each bad game once and no good one, in the log's order. Each has its own number, position and size, and the fault that `check` gives it alone, or else the state that `check` ends it in.
-- Pieces that cover the log exactly once are never refused, and give the same report as `audit`, wherever the log is cut and in whatever order they're joined.
-- Any other pieces are refused. The refusal names the earliest position that's wrong, and what's wrong with it.
-- `Auditor.new`, `audit`, `audit_piece` and the auditor's `join` always end, and never panic.
+- An auditor has just the rules, the boundary and the finishing states that it was given, and is refused in just the two cases above. `with_limit` changes only its limit, and refuses just 0.
+- Without a limit, `audit` counts every game, and lists each bad game once and no good one, in the log's order. Each has its own number, position and size, and the fault that `check` gives it alone, or else the state that `check` ends it in.
+- With a limit, `audit` gives the full report if that has fewer bad games. Otherwise it says that the limit is reached, and lists exactly that many: the full report's first, each with the same number, position, size and fault. The number of games is then the last one's number.
+- Pieces that cover the log exactly once are never refused, and give the same report as `audit`, with any limit or none, wherever the log is cut and in whatever order they're joined.
+- Any other pieces are refused, even if the limit is reached. The refusal names the earliest position that's wrong, and what's wrong with it.
+- `Auditor.new`, `with_limit`, `audit`, `audit_piece` and the auditor's `join` always end, and never panic.
 
 ### Where the proofs stop
 - They're about the source. They trust the compiler, with its vector instructions, and Stet's own libraries, and they suppose that memory doesn't run out.
@@ -167,10 +187,11 @@ These hold for every audit. Its plain reader is in plain_auditor.stet, and the c
 - A release under `must not panic` refuses a call of `check`, and an audit too. Put `claim never panics` on the function that calls it instead, which can be proved.
 
 ## What's only tested
-- The real vector instructions and threads, which ordinary tests don't run. test/large.sh compares an optimized build with a separate plain reader, on checks of up to 300 MB and audits of up to 400 MB. Its sports include those that begin at byte 0, end at byte 255, just fit the slots or just miss them.
+- The real vector instructions and threads, which ordinary tests don't run. test/large.sh compares an optimized build with a separate plain reader, on checks of up to 300 MB and audits of up to 400 MB, with and without a limit. Its sports include those that begin at byte 0, end at byte 255, just fit the slots or just miss them.
 - Which sports get two events to a shuffle. The answers are proved either way.
 - That an audit passes over a run of good games without reading each one. The answers are proved either way.
+- That a piece's audit stops early under a limit. The answers are proved either way.
 - Which reason `Rules.new` or `Auditor.new` gives for a refusal, and which chunk a failure of `locate` names.
 - The demo, with its sample sport and invented games.
 
-The total size of summaries that you merge or join, and the position that `locate` reports, are checked at run time, and panic past 2^56 events. Times, memory and how soon `check` stops are only measured by hand.
+The total size of summaries that you merge or join, and the position that `locate` reports, are checked at run time, and panic past 2^56 events. Times, memory and how soon `check` or a whole log's audit stops are only measured by hand.
