@@ -173,17 +173,19 @@ These hold for every sport and every log, whether a shuffle takes one event or t
 - `Rules.new`, `check` and the three calls used together always end, and never panic. The vector loops allocate nothing.
 
 These hold for every audit. Its plain reader is in plain_auditor.stet, and the claims about several calls together are in audit_laws.stet.
-- An auditor has just the rules, the boundary and the finishing states that it was given, and is refused in just the two cases above. `with_limit` changes only its limit, and refuses just 0.
-- Without a limit, `audit` counts every game, and lists each bad game once and no good one, in the log's order. Each has its own number, position and size, and the fault that `check` gives it alone, or else the state that `check` ends it in.
-- With a limit, `audit` gives the full report if that has fewer bad games. Otherwise it says that the limit is reached, and lists exactly that many: the full report's first, each with the same number, position, size and fault. The number of games is then the last one's number.
-- Pieces that cover the log exactly once are never refused, and give the same report as `audit`, with any limit or none, wherever the log is cut and in whatever order they're joined.
+- An auditor has just the rules, the boundary and the finishing states that it was given. It's refused just if it has no finishing state, or the broken state is one. `with_limit` changes only its limit, and refuses just 0.
+- Without a limit, `audit` counts every game, and lists each bad game once and no good one, in the log's order. Each has its own number, position and size. Its fault is the impossible event that `check` finds in that game alone, or else the state that it ends in.
+- With a limit of N, a log with fewer than N bad games gets its full report. For any other log, `audit` says that the limit is reached, and lists the full report's first N bad games, unchanged. The number of games is then the last one's number.
+- Pieces that cover the log exactly once are never refused. If one auditor makes and joins them, they give the same report as its `audit`, wherever the log is cut and in whatever order they're joined.
 - Any other pieces are refused, even if the limit is reached. The refusal names the earliest position that's wrong, and what's wrong with it.
 - `Auditor.new`, `with_limit`, `audit`, `audit_piece` and the auditor's `join` always end, and never panic.
 
 ### Where the proofs stop
 - They're about the source. They trust the compiler, with its vector instructions, and Stet's own libraries, and they suppose that memory doesn't run out.
 - They assume that a parallel loop gives a plain loop's result. That's why the number of threads and the order of their work don't matter.
-- It's up to you to join all of one log's summaries, once each and in order, under the rules that made them, and to give `locate` the same events again. In an audit, it's up to you to give each piece its true position, and to keep to the same rules and settings.
+- It's up to you to join all of one log's summaries, once each and in order, under the rules that made them, and to give `locate` the same events again.
+- In an audit, it's up to you to give each piece its true position, and the join the log's true size. If you just add up the pieces' sizes, a missing last piece isn't noticed.
+- Nothing checks that the pieces and their join have the same rules, settings and limit. If they don't, the report may leave out bad games or list good ones, with no warning.
 - A release under `must not panic` refuses a call of `check`, and an audit too. Put `claim never panics` on the function that calls it instead, which can be proved.
 
 ## What's only tested
