@@ -27,3 +27,23 @@ README.md or NOTES.md names each of these gaps, so none is counted as a bug. The
    | 4 KiB | 127 ms | 568 MB |
 
 5. **The sample sport passes some games that can't happen,** as it keeps no score. `(|)` has no kick-off, and `(kpG|kt|kp|kp|)` goes to extra time at 1-0 and then has a shoot-out with no kick. The demo calls both good.
+
+## 2027-01-06, a second look, where the review above didn't go
+No bug was found.
+
+### What was tried
+- Other builds of an outside caller, against its own plain reader, on 1,000 random sports and logs of up to 600 KB: a release, `--no-avx512`, `--min`, `--dev`, Wasm and JavaScript, and with `STET_CORES` at 1 and 64. All agreed. The package's own `stet release` passes too. ARM, macOS and Windows weren't tried, as their runtimes aren't installed.
+- The same comparisons from inside `parallel.map`, `cores.map` and `tasks.map`. One auditor shared by 200 audits across the cores, an auditor made as a `const`, and audits after others were stopped by a limit on time or memory. Positions, log sizes and limits of 2^56.
+- Logs of 100 and 400 MB that were built to be slow: all fifteen states breaking at the end of each part, a bad game in every run of short games, and every game bad at its last event. No time grew faster than the log. The worst on 400 MB were 1.5 s whole, and 3.5 s in pieces of 1,000 events.
+- The ticket's targets for a limit, on CR LF lines of 9 to about 1,600 events.
+- The demo, on a file that's replaced or rewritten while it's read, a file that's larger than memory, 5,000 files at once, a byte order mark, NUL bytes, and limits of up to 10 million. A file that keeps changing is refused with a message.
+
+### For the owner to decide
+These are besides the five above, which still stand. The worst are first. The sport in 1 is the README's.
+
+1. **Pieces in the wrong order, or with other settings, give a wrong answer with no warning.** README.md says so, and the ticket on audits leaves the order and the settings to the caller.
+   - `G)(G` is impossible at 0, and has two bad games if `(` opens them. It passes if its two halves' summaries are swapped. It's also audited as one good game if the halves' positions are swapped, as nothing can tell that from the log `(GG)`.
+   - `(G)G(G)` has two games if `(` opens them. Audit `G(G)` at 3 with `)` closing games instead, and the join reports one game, of size 7. A piece could carry its settings, so should a join refuse this, along with the mixed limits above?
+2. **A file that's larger than memory ends the demo, even with `--limit 1`.** With 24 GB of memory and a big.log of 30 GB, `--games --limit 1 ok.log big.log bad.log` reports on ok.log, prints `stopped: Memory` and exits with 102. It doesn't name big.log, and never audits bad.log. A check does the same. NOTES.md says that a file that can't be read gives 1, and that later files are still audited. It isn't counted as a bug, since it's loud and SPEC.md expects a few hundred megabytes. Should such a file count as one that can't be read?
+3. **With no file, `--games` exits with 0, as if all were good.** NOTES.md says so. It's easier to hit now: if N is left out and the file is named 2024, `--games --limit 2024` prints nothing and exits with 0, though the file is bad.
+4. **In pieces of 1 MB, a limit saves no time on games of ordinary length.** Take the demo's 400 MB of invented games, with CR LF line ends and a limit of 100. Whole, it takes 2 ms. In pieces it takes 108 ms, against 110 ms with no limit and 24 ms for a clean log, although each piece has about 600 bad games. Lines of 108 events take 20 ms, and lines of 208 take 40 ms. The ticket's target is only for short games, and README.md says that a limited audit may read 8 MiB ahead. Is the target meant for these games too?
