@@ -21,6 +21,20 @@ fn Auditor.audit_in_pieces(self, log: [u8], places: [(Size, Size)]) -> Report fa
   report
 }
 
+// A piece of a log, and the auditor that it's given to.
+type Share { maker: Auditor, from: Size, to: Size }
+
+// The same, where each piece may be audited by a different auditor.
+fn Auditor.audit_in_shares(self, log: [u8], shares: [Share]) -> Report fails BadCover {
+  proved require every share in shares { share.from <= share.to <= log.size }
+  claim if succeeds {
+    every share in shares { share.from == share.to or @is_set_like(share.maker) }
+  }
+
+  pieces = shares.map(share => share.maker.audit_piece(share.from, log[share.from..share.to]))
+  @join(pieces, log.size)
+}
+
 // A game is listed once if `check` finds fault with it alone, or ends it in a state where it may
 // not finish. Otherwise it isn't listed at all. Only a limit can leave a bad game out.
 pub proof fn just_the_bad_games_are_listed(auditor: Auditor, log: [u8], from: Size, to: Size) {

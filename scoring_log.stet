@@ -21,6 +21,7 @@ part pieces
 part plain_auditor
 part plain_reader
 part rules
+part settings
 part slots
 part state_maps
 part summaries
