@@ -1,7 +1,7 @@
 # Notes
 
 ## Open questions
-- Should a join that reaches its limit accept pieces that are missing or repeated later in the log? The ticket on limits says that it "needn't bother with the pieces that are left", but rule 8 says that it's refused. Rule 8 is kept: the join adds nothing from those pieces to its report, but still checks where they lie. So a caller has to audit every piece.
+None.
 
 ## Rules that must always hold
 Rules 1 to 4 are about a check, which reads a log as one run of events. An audit reads each game by itself.
@@ -16,12 +16,15 @@ Rules 1 to 4 are about a check, which reads a log as one run of events. An audit
 8. If a piece of my audit is missing or repeated, I get a refusal, never a report.
 9. Each game listed under a limit has the number, position, size and fault that a full audit gives it.
 10. If my limit isn't reached, I get the full report. If it is, I'm told, and exactly that many games are listed. They're the log's first bad games, and the number of games is the number of the last one.
+11. If a piece has events, and other settings than my join's, I get a refusal, never a report. Only other moves can be missed, by the chance that README.md gives.
+12. If my pieces' settings mean the same as my join's, it makes no difference which auditors made them.
 
 ## Other rules that a user would notice
 - A move may be declared twice, or lead to the broken state. Only moves that disagree are refused, and the first fault in the list is the one reported.
 - An empty log is possible, and ends in the start state. A chunk may be empty too.
 - `check` may read up to 32 MiB past an impossible event before it stops. `summarize` always reads its whole chunk.
 - A finishing state may be named twice, and may be one that no game can reach.
+- Settings are compared as they are, and not by what a log could make of them. So a join refuses a piece whose states are numbered differently, or whose moves or finishing states differ only in a state that no game can reach.
 - An empty piece of an audit is ignored wherever it's said to be, even past the log's end. A position past the end is refused as that, even if two pieces cover it.
 - The demo exits with 1 if a file that it's given is bad or can't be read. It still checks or audits the files after that one.
 - `--games` is only an option as the demo's first argument, and is a file's name anywhere else. With no file after it, the demo prints nothing and exits with 0.

@@ -94,9 +94,11 @@ A log can be audited in pieces too, cut anywhere. Give each piece with its posit
 | `auditor.with_limit(limit)` | Returns an auditor that stops after that many bad games, as shown below. Fails if `limit` is 0. |
 | `auditor.audit(log)` | Audits a whole log, on all cores if it's over 128 KiB. The `Report` has the number of games, and the bad ones in the log's order. A `BadGame` has its number (from 1), its position, its size and its fault: its earliest impossible event, placed in the whole log, or else the state that it stops in. |
 | `auditor.audit_piece(position, piece)` | Audits one piece. A piece of over 128 KiB is shared with any idle cores. |
-| `auditor.join(audits, log_size)` | Returns the report, and ignores empty pieces. Unless the others cover the log exactly once, it fails with `:missing`, `:covered_twice` or `:beyond_end`, and the earliest such position. |
+| `auditor.join(audits, log_size)` | Returns the report, and ignores empty pieces. Unless the others cover the log exactly once, it fails with `:missing`, `:covered_twice` or `:beyond_end`, and the earliest such position. After that, it fails with `:other_settings` if any of them doesn't have this auditor's settings, and gives the position of the earliest one in the log. |
 
-Use the same rules and settings for all of a log's pieces and for their join. A join can't tell if you didn't, or if a piece's events came from another log, and its report may then be wrong.
+An auditor's settings are its rules, its boundary, its finishing states and its limit. Auditors that were made separately can share a log if their settings mean the same, however the moves and the finishing states were listed. A piece only keeps a SHA-256 digest of the moves, so the chance that other moves are taken for the join's is about 1 in 2^256. The start state, the broken state and the other settings are compared exactly.
+
+A join can't tell if a piece has the wrong position, or if its events came from another log, and its report may then be wrong.
 
 ### Stopping after enough bad games
 An archive in the wrong form has nothing but bad games, and a few are enough to see why. Put these lines in place of the `match`:
@@ -108,7 +110,7 @@ An archive in the wrong form has nothing but bad games, and a few are enough to 
 ```
 This prints `stopped at game 3`, and the report lists games 2 and 3. A log with fewer bad games than the limit gets its full report. Any other log reaches the limit, even if no bad game is left out. Its report then lists just that many, the first in the log, and `game_count` is the number of the last one.
 
-The limit is one of the auditor's settings, so use the same one for the pieces and for their join. A piece's audit stops when the piece has enough bad games, and the join stops adding pieces when the log has. But the join still has to be given every piece, and refuses them unless they cover the log exactly once.
+The limit is one of the auditor's settings, so use the same one for the pieces and for their join. A piece's audit stops when the piece has enough bad games, and the join stops adding pieces when the log has. But the join still has to be given every piece, and refuses them unless they cover the log exactly once and have its settings.
 
 ## The demo
 demo/football.stet is a sample sport with all sixteen states: football with penalties, extra time and a shoot-out.
@@ -176,8 +178,9 @@ These hold for every audit. Its plain reader is in plain_auditor.stet, and the c
 - An auditor has just the rules, the boundary and the finishing states that it was given. It's refused just if it has no finishing state, or the broken state is one. `with_limit` changes only its limit, and refuses just 0.
 - Without a limit, `audit` counts every game, and lists each bad game once and no good one, in the log's order. Each has its own number, position and size. Its fault is the impossible event that `check` finds in that game alone, or else the state that it ends in.
 - With a limit of N, a log with fewer than N bad games gets its full report. For any other log, `audit` says that the limit is reached, and lists the full report's first N bad games, unchanged. The number of games is then the last one's number.
-- Pieces that cover the log exactly once are never refused. If one auditor makes and joins them, they give the same report as its `audit`, wherever the log is cut and in whatever order they're joined.
-- Any other pieces are refused, even if the limit is reached. The refusal names the earliest position that's wrong, and what's wrong with it.
+- Pieces that cover the log exactly once are never refused, if their auditors' settings mean the same as the join's. They give the same report as its `audit`, wherever the log is cut and in whatever order they're joined.
+- Pieces that don't cover it exactly once are refused, even if the limit is reached. The refusal names the earliest position that's wrong, and what's wrong with it.
+- Otherwise a piece with events is refused if its start state, broken state, boundary, finishing states, limit or digest of the moves isn't the join's, even if the limit is reached. The refusal names the earliest such piece.
 - `Auditor.new`, `with_limit`, `audit`, `audit_piece` and the auditor's `join` always end, and never panic.
 
 ### Where the proofs stop
@@ -185,7 +188,7 @@ These hold for every audit. Its plain reader is in plain_auditor.stet, and the c
 - They assume that a parallel loop gives a plain loop's result. That's why the number of threads and the order of their work don't matter.
 - It's up to you to join all of one log's summaries, once each and in order, under the rules that made them, and to give `locate` the same events again.
 - In an audit, it's up to you to give each piece its true position, and the join the log's true size. If you just add up the pieces' sizes, a missing last piece isn't noticed.
-- Nothing checks that the pieces and their join have the same rules, settings and limit. If they don't, the report may leave out bad games or list good ones, with no warning.
+- That other moves have another digest can't be proved. It rests on SHA-256, and is tested by changing one move at a time.
 - A release under `must not panic` refuses a call of `check`, and an audit too. Put `claim never panics` on the function that calls it instead, which can be proved.
 
 ## What's only tested

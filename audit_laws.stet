@@ -27,12 +27,39 @@ type Share { maker: Auditor, from: Size, to: Size }
 // The same, where each piece may be audited by a different auditor.
 fn Auditor.audit_in_shares(self, log: [u8], shares: [Share]) -> Report fails BadCover {
   proved require every share in shares { share.from <= share.to <= log.size }
+
+  spec is_covered = every at in 0..log.size {
+    shares.count(share => share.from <= at < share.to) == 1
+  }
+
+  // Other moves only get by if they have the same digest. No other setting ever does.
   claim if succeeds {
-    every share in shares { share.from == share.to or @is_set_like(share.maker) }
+    every share in shares {
+      share.from == share.to
+        or (@is_set_like(share.maker)
+          and digest_of(share.maker.rules.tables) == digest_of(@rules.tables))
+    }
+  }
+
+  // It makes no difference which auditors made the pieces, if their settings mean the same.
+  claim if every share in shares { share.from == share.to or @means_same_as(share.maker) } {
+    succeeds == is_covered and if succeeds { result == @audit(log) }
   }
 
   pieces = shares.map(share => share.maker.audit_piece(share.from, log[share.from..share.to]))
-  @join(pieces, log.size)
+  prove every at: Int {
+    holders(pieces, at) == shares.count(share => share.from <= at < share.to)
+  }
+
+  prove every k, share in shares {
+    if @means_same_as(share.maker) { @has_read(log[share.from..share.to], pieces[k].stretch) }
+  } by {
+    reads_alike(self, share.maker, log[share.from..share.to], pieces[k].stretch)
+  }
+
+  report = @join(pieces, log.size)
+  proof if @are_pieces_of(log, pieces) { has_one_audit(self, log, report, @audit(log)) }
+  report
 }
 
 // A game is listed once if `check` finds fault with it alone, or ends it in a state where it may

@@ -78,6 +78,8 @@ pub type Auditor {
   rules: Rules,
   // These are worked out from the other fields, to read many games as one run of events.
   run_rules: Rules,
+  // This is only worked out once, as every piece gets a copy.
+  moves_digest: Digest,
   boundary: Boundary,
   may_finish: [Bool; max_states],
   // The most bad games that it lists.
@@ -86,6 +88,7 @@ pub type Auditor {
   claim @limit != 0
   claim not @may_finish[@rules.broken]
   claim @run_rules.are_for_runs(@rules, @boundary, @may_finish)
+  claim @moves_digest == digest_of(@rules.tables)
 
 // Makes an auditor for games that `boundary` separates, and that have to end in one of the states
 // in `finishing`.
@@ -107,5 +110,6 @@ pub fn Auditor.new(take rules: Rules, boundary: Boundary, finishing: [State]) ->
   var may_finish = [false; max_states]
   for state in finishing { may_finish[state] = true }
   run_rules = rules.for_runs(boundary, may_finish)
-  Auditor { rules, run_rules, boundary, may_finish, limit: none }
+  moves_digest = digest_of(rules.tables)
+  Auditor { rules, run_rules, moves_digest, boundary, may_finish, limit: none }
 }

@@ -2,12 +2,16 @@
 
 part of scoring_log
 
-// The earliest position that the pieces don't cover as they should.
-pub type BadCover = missing(Size) | covered_twice(Size) | beyond_end(Size)
+// The earliest position that the pieces don't cover as they should. If they do cover the log just
+// once, it's the position of the earliest piece that doesn't have the join's settings.
+pub type BadCover = missing(Size) | covered_twice(Size) | beyond_end(Size) | other_settings(Size)
 
 pub fn BadCover.position(self) -> Size {
   match self {
-    :missing(position) | :covered_twice(position) | :beyond_end(position) => position
+    :missing(position)
+      | :covered_twice(position)
+      | :beyond_end(position)
+      | :other_settings(position) => position
   }
 }
 
@@ -17,6 +21,8 @@ BadCover is Shown {
       :missing(position) => "no piece covers position {position}"
       :covered_twice(position) => "more than one piece covers position {position}"
       :beyond_end(position) => "a piece covers position {position}, which is beyond the log's end"
+      :other_settings(position) =>
+        "the piece at position {position} was audited with other settings"
     }
   }
 }
@@ -53,6 +59,7 @@ fn in_log_order(spans: [Span], log_size: Size) -> List<Span> fails BadCover {
   claim if fails :missing(at) { at < log_size and depth(spans, at) == 0 }
   claim if fails :covered_twice(at) { at < log_size and depth(spans, at) > 1 }
   claim if fails :beyond_end(at) { at >= log_size and depth(spans, at) > 0 }
+  claim never fails :other_settings(_)
   claim if fails refusal {
     every at in 0..refusal.position() { depth(spans, at) == Int(at < log_size) }
   }

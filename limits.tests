@@ -131,7 +131,8 @@ test "the size of the parts or batches doesn't change a limited report" (
   step: Size = part % 40 + 1
   expect auditor.audit_in_batches(log, step) == expected
   for stretch in [auditor.read_in_parts(log, step), auditor.read_in_batches(log, step)] {
-    expect auditor.join([PieceAudit { position: 0, size: log.size, stretch }], log.size) == expected
+    piece = PieceAudit { position: 0, size: log.size, settings: auditor.settings(), stretch }
+    expect auditor.join([piece], log.size) == expected
   }
 }
 

@@ -9,9 +9,14 @@
 
 part of scoring_log
 
-// All that a report needs from a piece, so its events are never needed again. It only has a meaning
-// for the auditor that made it.
-pub type PieceAudit { pub readonly position: Size, pub readonly size: Size, stretch: Stretch }
+// All that a report needs from a piece, so its events are never needed again. Only an auditor with
+// the same settings can join it.
+pub type PieceAudit {
+  pub readonly position: Size,
+  pub readonly size: Size,
+  settings: Settings,
+  stretch: Stretch,
+}
   claim @stretch.size() <= @size and @stretch.fits()
 
 // Audits the piece that has `position` events before it. That needs nothing from the rest of the
@@ -19,11 +24,12 @@ pub type PieceAudit { pub readonly position: Size, pub readonly size: Size, stre
 // that are idle.
 pub fn Auditor.audit_piece(self, position: Size, piece: [u8]) -> PieceAudit {
   claim result.position == position and result.size == piece.size
-  claim @has_read(piece, result.stretch)
+  claim result.settings == @settings() and @has_read(piece, result.stretch)
   claim never panics
   claim terminates
 
-  PieceAudit { position, size: piece.size, stretch: @read_in_batches(piece, @batch_size()) }
+  stretch = @read_in_batches(piece, @batch_size())
+  PieceAudit { position, size: piece.size, settings: @settings(), stretch }
 }
 
 // The number of pieces that hold the position `at`.
@@ -31,19 +37,25 @@ spec fn holders(pieces: [PieceAudit], at: Int) -> Int {
   pieces.count(piece => piece.position <= at < piece.position + piece.size)
 }
 
-// Each piece that lies within the log is this auditor's audit of the events there.
+// Each piece that has events, and lies within the log, is this auditor's audit of the events there.
 spec fn Auditor.are_pieces_of(self, log: [u8], pieces: [PieceAudit]) -> Bool {
   every piece in pieces {
-    if piece.position + piece.size <= log.size {
+    if piece.size > 0 and piece.position + piece.size <= log.size {
       @has_read(log[piece.position..piece.position + piece.size], piece.stretch)
     }
   }
 }
 
+// The piece has events, and wasn't audited with this auditor's settings.
+spec fn Auditor.is_foreign(self, piece: PieceAudit) -> Bool {
+  piece.size > 0 and piece.settings != @settings()
+}
+
 // Joins the audits of a log's pieces, which may be in any order. Fails unless they cover the log
-// exactly once, even when the limit is reached before the place that's wrong.
+// exactly once and have this auditor's settings, even when the limit is reached before the place
+// that's wrong.
 pub fn Auditor.join(self, pieces: [PieceAudit], log_size: Size) -> Report fails BadCover {
-  claim if succeeds {
+  claim if succeeds or fails :other_settings(_) {
     every at: Size { holders(pieces, at) == Int(at < log_size) }
   }
 
@@ -52,6 +64,17 @@ pub fn Auditor.join(self, pieces: [PieceAudit], log_size: Size) -> Report fails 
   claim if fails :beyond_end(at) { at >= log_size and holders(pieces, at) > 0 }
   claim if fails refusal {
     every at in 0..refusal.position() { holders(pieces, at) == Int(at < log_size) }
+  }
+
+  claim if succeeds {
+    every piece in pieces { not @is_foreign(piece) }
+  }
+
+  claim if fails :other_settings(at) {
+    (any piece in pieces { @is_foreign(piece) and piece.position == at })
+      and every piece in pieces {
+        if @is_foreign(piece) { at <= piece.position }
+      }
   }
 
   claim if succeeds {
@@ -68,6 +91,14 @@ pub fn Auditor.join(self, pieces: [PieceAudit], log_size: Size) -> Report fails 
   })
 
   ordered = in_log_order(spans, log_size)
+  settings = @settings()
+  foreign = pieces.filter_map(piece => if piece.size > 0 and piece.settings != settings {
+    piece.position
+  } else {
+    none
+  })
+
+  if foreign.min() is some(position) { fail :other_settings(position) }
 
   var tally = @new_tally()
   for k, span in ordered {

@@ -6,6 +6,7 @@
 pub module
 
 import parallel
+import sha256
 
 part audit_laws
 part auditor

@@ -2,6 +2,41 @@
 
 part of scoring_log
 
+// What a piece keeps of the auditor that made it. The moves would take 4 KiB, so it only has their
+// digest.
+type Settings {
+  start: State,
+  broken: State,
+  moves: Digest,
+  boundary: Boundary,
+  may_finish: [Bool; max_states],
+  limit: Size?,
+}
+
+type Digest = [u8; 32]
+
+fn Auditor.settings(self) -> Settings {
+  Settings {
+    start: @rules.start,
+    broken: @rules.broken,
+    moves: @moves_digest,
+    boundary: @boundary,
+    may_finish: @may_finish,
+    limit: @limit,
+  }
+}
+
+// It's taken from the tables, so it doesn't matter how the moves were declared.
+fn digest_of(tables: [StateMap; 256]) -> Digest { sha256.sha256(bytes_of(tables)) }
+
+fn bytes_of(tables: [StateMap; 256]) -> [u8; 256 * max_states] {
+  claim every event: u8, state: State { result[event * max_states + state] == tables[event][state] }
+
+  var bytes = [u8(0); 256 * max_states]
+  for at in 0..bytes.size { bytes[at] = tables[at / max_states][at % max_states] }
+  bytes
+}
+
 // The two auditors' settings mean the same, unless their moves differ.
 spec fn Auditor.is_set_like(self, other: Auditor) -> Bool {
   @rules.start == other.rules.start
@@ -9,4 +44,39 @@ spec fn Auditor.is_set_like(self, other: Auditor) -> Bool {
     and @boundary == other.boundary
     and @may_finish == other.may_finish
     and @limit == other.limit
+}
+
+spec fn Auditor.means_same_as(self, other: Auditor) -> Bool {
+  @is_set_like(other) and @rules.tables == other.rules.tables
+}
+
+// What one auditor makes of a piece is just as true for another whose settings mean the same.
+proof fn reads_alike(auditor: Auditor, other: Auditor, events: [u8], stretch: Stretch) {
+  require auditor.means_same_as(other), other.has_read(events, stretch)
+
+  claim auditor.has_read(events, stretch)
+
+  if stretch.rest is some(tally) {
+    games = events[..stretch.size()][stretch.lead.size..][..tally.reported_size]
+    lists_alike(auditor, other, games, tally.report.game_count, tally.report.bad_games)
+  }
+}
+
+proof fn lists_alike(
+  auditor: Auditor,
+  other: Auditor,
+  log: [u8],
+  count: Int,
+  bad_games: [BadGame],
+) {
+  require auditor.means_same_as(other), other.lists(log, count, bad_games)
+
+  claim auditor.lists(log, count, bad_games)
+  decreases log.size
+
+  if log.size > 0 {
+    from = auditor.boundary.last_start(log)
+    kept = bad_games.size - Int(not auditor.is_good(log[from..]))
+    lists_alike(auditor, other, log[..from], count - 1, bad_games[..kept])
+  }
 }

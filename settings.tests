@@ -1,5 +1,5 @@
 import random
-import ./model { League, Sport, any_league, goals }
+import ./model { League, Sport, any_league, goals, impossible }
 
 fn usual() -> Auditor { goals(:opens('(')).auditor() }
 
@@ -11,15 +11,63 @@ fn with_moves(moves: [Move]) -> League {
 
 fn usual_moves() -> List<Move> { goals(:opens('(')).sport.moves }
 
-test "pieces that were audited under a limit are refused by a join without it" {
+fn limited_pieces() -> List<PieceAudit> {
   limited = usual().with_limit(1)
-  pieces = [limited.audit_piece(0, "(x)(G)(x)"), limited.audit_piece(9, "(G)(x)")]
-  expect usual().join(pieces, 15) fails _
+  [limited.audit_piece(0, "(x)(G)(x)"), limited.audit_piece(9, "(G)(x)")]
 }
 
-test "a piece that was audited under other rules is refused" {
-  lenient = with_moves(usual_moves() + [Move { from: 1, event: 'x', to: 1 }]).auditor()
-  expect usual().join([usual().audit_piece(0, "(G)"), lenient.audit_piece(3, "(x)(G)")], 9) fails _
+test "pieces that were audited under a limit can only be joined under the same one" {
+  expect usual().join(limited_pieces(), 15) fails BadCover.other_settings(0)
+  expect usual().with_limit(2).join(limited_pieces(), 15) fails BadCover.other_settings(0)
+  expect usual().with_limit(1).join(limited_pieces(), 15) == Report {
+    game_count: 1,
+    bad_games: [impossible(1, position: 0, size: 3, at: 1, event: 'x', state: 1)],
+    is_limit_reached: true,
+  }
+}
+
+test "the earliest piece with other settings is named, even after the limit is reached" {
+  var pieces = [limited_pieces()[0], usual().audit_piece(9, "(G)(x)")]
+  if each(false, true) { pieces.reverse() }
+  expect usual().with_limit(1).join(pieces, 15) fails BadCover.other_settings(9)
+  expect usual().join(pieces, 15) fails BadCover.other_settings(0)
+}
+
+test "a piece that was audited with another boundary, other finishing states or other rules is refused" {
+  lenient = with_moves(usual_moves() + [Move { from: 1, event: 'x', to: 1 }])
+  others: List<(League, Str)> = [
+    (goals(:closes(')')), "G(G)"),
+    (goals(:closes('(')), "G(G)"),
+    (goals(:opens('('), finishing: [0, 1]), "(G(G)"),
+    (lenient, "(x)(G)"),
+  ]
+
+  for (other, events) in others {
+    pieces = [usual().audit_piece(0, "(G)"), other.auditor().audit_piece(3, events)]
+    expect usual().join(pieces, 3 + events.size) fails BadCover.other_settings(3)
+  }
+}
+
+test "auditors mix if their settings mean the same, and an empty piece's don't matter" {
+  reworded = with_moves(usual_moves().reversed() + [Move { from: 1, event: 'x', to: 2 }])
+  second = League { ..reworded, finishing: [0, 0] }.auditor()
+  pieces = [
+    usual().audit_piece(0, "(G)"),
+    second.audit_piece(3, "(x)(G)"),
+    usual().with_limit(1).audit_piece(3, ""),
+  ]
+
+  expect usual().join(pieces, 9) == Report {
+    game_count: 3,
+    bad_games: [impossible(2, position: 3, size: 3, at: 4, event: 'x', state: 1)],
+  }
+}
+
+test "a piece that's missing, repeated or past the end is refused before any for its settings" {
+  pieces = limited_pieces()
+  expect usual().join(pieces, 16) fails BadCover.missing(15)
+  expect usual().join(pieces + [pieces[1]], 15) fails BadCover.covered_twice(9)
+  expect usual().join(pieces, 14) fails BadCover.beyond_end(14)
 }
 
 // Each way in which another auditor can have been made. The first two keep the meaning.
@@ -110,8 +158,8 @@ test "a join gives a report just if each piece with events has its settings" (
   }
 
   rng.shuffle(edit pieces)
-  if earliest is not none {
-    expect auditor.join(pieces, log.size) fails _
+  if earliest is some(position) {
+    expect auditor.join(pieces, log.size) fails :other_settings(at) and at == position
   } else {
     expect auditor.join(pieces, log.size) == league.audit(log)
   }
