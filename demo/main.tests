@@ -176,3 +176,10 @@ test "--limit is a file's name unless it's directly after --games" with scenario
       == CommandResult { exit_code: 1, stdout: Given.good.stdout, stderr }
   })
 }
+
+test "it doesn't succeed when N is left out and the file's name is taken for it" with scenarios {
+  scenarios.run(main, autostart: false, files: [("2024", "(k|k)G")], () => {
+    expect run_command(each("--games", "--games --limit 2024"))
+      == CommandResult { exit_code: 2, stderr: "error: --games needs a file to audit\n" }
+  })
+}
