@@ -183,3 +183,34 @@ test "it doesn't succeed when N is left out and the file's name is taken for it"
       == CommandResult { exit_code: 2, stderr: "error: --games needs a file to audit\n" }
   })
 }
+
+test "given any arguments, it only exits with 0 if it found some files good, and left none out"
+    with scenarios {
+  words: List<Str> = ["--games", "--limit", "2024", "good", "missing"]
+  scenarios.run(main, autostart: false, files: [("good", "(k|k)"), ("2024", "(k|k)G")], () => {
+    var lines: List<List<Str>> = [[]]
+    for _ in 0..4 {
+      lines = lines.flat_map(line => words.map(word => line + [word]))
+      for line in lines {
+        outcome = run_command(line.join(" "))
+        if outcome.exit_code != 0 { continue }
+
+        (files, answer) = match line {
+          ["--games", "--limit", "2024", ..] => (line[3..], audit_of(:good))
+          ["--games", ..] => (line[1..], audit_of(:good))
+          else => (line[..], Given.good.stdout)
+        }
+
+        expect files.size > 0 and files.all(file => file == "good")
+        expect outcome.stdout == answer.repeat(files.size)
+      }
+    }
+  })
+}
+
+test "with no arguments, it checks its samples" with scenarios {
+  scenarios.run(main, autostart: false, () => {
+    stdout = samples.map(sample => "{sample} is {verdict_on(sample)}\n").join("")
+    expect run_command("") == CommandResult { stdout }
+  })
+}
