@@ -18,6 +18,7 @@ Rules 1 to 4 are about a check, which reads a log as one run of events. An audit
 10. If my limit isn't reached, I get the full report. If it is, I'm told, and exactly that many games are listed. They're the log's first bad games, and the number of games is the number of the last one.
 11. If a piece has events, and other settings than my join's, I get a refusal, never a report. Only other moves can be missed, by the chance that README.md gives.
 12. If my pieces' settings mean the same as my join's, it makes no difference which auditors made them.
+13. The demo exits with 0 only if it has read every file that I named, and found each one good.
 
 ## Other rules that a user would notice
 - A move may be declared twice, or lead to the broken state. Only moves that disagree are refused, and the first fault in the list is the one reported.
@@ -27,7 +28,7 @@ Rules 1 to 4 are about a check, which reads a log as one run of events. An audit
 - Settings are compared as they are, and not by what a log could make of them. So a join refuses a piece whose states are numbered differently, or whose moves or finishing states differ only in a state that no game can reach.
 - An empty piece of an audit is ignored wherever it's said to be, even past the log's end. A position past the end is refused as that, even if two pieces cover it.
 - The demo exits with 1 if a file that it's given is bad or can't be read. It still checks or audits the files after that one.
-- `--games` is only an option as the demo's first argument, and is a file's name anywhere else. With no file after it, the demo prints nothing and exits with 0.
+- `--games` is only an option as the demo's first argument, and is a file's name anywhere else.
 - `--limit` is only an option directly after `--games`, and is a file's name anywhere else. Its number is in digits alone, so `007` is 7, and `+7` and `1,000` are refused.
 - The sample sport keeps no score, so it can't tell whether a game should have gone to extra time or a shoot-out. It also lets a half or a shoot-out end with no kick taken, so `(|)` passes.
 - In the sample sport a line ends with LF alone. A CR is an unknown event.

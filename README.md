@@ -133,7 +133,7 @@ demo/football.stet is a sample sport with all sixteen states: football with pena
 
 After `--games`, the demo audits each file, with a game on each line. It prints a line for each bad game and then the counts, and exits with 1 if any game is bad or any file can't be read. A blank line is a game too, and a line with two matches is one game, so a game's number is its line number.
 
-With `--limit N` directly after `--games`, it stops each file at its first N bad games, and then prints the game that it stopped at in place of the counts. If N is missing, or isn't a whole number from 1 to 1,000,000,000, it audits nothing and exits with 2.
+With `--limit N` directly after `--games`, it stops each file at its first N bad games, and then prints the game that it stopped at in place of the counts. If N is missing, or isn't a whole number from 1 to 1,000,000,000, it audits nothing and exits with 2. It also exits with 2 if `--games` is left with no file to audit, as when a file named 2024 is taken for N.
 
 ## Speed
 These are typical times for 400 MB in memory, on four shared cores of a 2.7 GHz Xeon. They can vary by a third from run to run. A plain reader takes 620 ms.

@@ -1,6 +1,7 @@
 // Checks the football logs in the files that it's given, or else a few samples. After `--games`, it
 // lists each file's bad games instead, and after `--games --limit N` just the first N of them. It
-// exits with 1 if a log is bad or can't be read, and with 2 if N is wrong.
+// exits with 1 if a log is bad or can't be read, and with 2 if N is wrong or there's no file to
+// audit.
 
 import io
 import scoring_log { Auditor, Fault, Rules, Verdict, Violation }
@@ -69,6 +70,7 @@ fn judge_files(files: [Setting], judge: fn(Str, [u8]) -> Bool) -> u8 {
 }
 
 fn audit_files(auditor: Auditor, files: [Setting]) -> u8 {
+  if files.is_empty() { return io.report(2, "error: --games needs a file to audit") }
   judge_files(files, (name, log) => report_games(auditor, name, log))
 }
 

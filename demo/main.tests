@@ -78,7 +78,6 @@ test "--games exits with 0 if no game is bad" with scenarios {
     expect run_command("--games a.log") == CommandResult { stdout: "a.log games: 1, bad: 0\n" }
     expect run_command("--games empty") == CommandResult { stdout: "empty games: 0, bad: 0\n" }
     expect run_command("--games blank") == CommandResult { stdout: "blank games: 2, bad: 0\n" }
-    expect run_command("--games") == CommandResult {}
   })
 }
 
@@ -88,7 +87,9 @@ table audit_of(file: Given) -> Str {
   :missing or :folder => ""
 }
 
-test "every file gets its own audit, whatever comes before it" (given: List<Given>) with scenarios {
+test "every file gets its own audit, whatever comes before it" (first: Given, rest: List<Given>)
+    with scenarios {
+  given = [first] + rest
   files: List<(Str, [u8])> = [("good", "(k|k)"), ("bad", "(k|k)G"), ("folder/game", "(k|k)")]
   scenarios.run(main, autostart: false, files: files, () => {
     expect run_command("--games " + given.map(file => file.name).join(" ")) == CommandResult {
@@ -131,7 +132,6 @@ test "a limit that isn't reached changes nothing" with scenarios {
     expect run_command("--games --limit {limit} a.log") == run_command("--games a.log")
     expect run_command("--games --limit 1 b.log")
       == CommandResult { stdout: "b.log games: 1, bad: 0\n" }
-    expect run_command("--games --limit 1") == CommandResult {}
   })
 }
 
@@ -177,9 +177,9 @@ test "--limit is a file's name unless it's directly after --games" with scenario
   })
 }
 
-test "it doesn't succeed when N is left out and the file's name is taken for it" with scenarios {
+test "--games needs a file, and a name that's taken for N isn't one" with scenarios {
   scenarios.run(main, autostart: false, files: [("2024", "(k|k)G")], () => {
-    expect run_command(each("--games", "--games --limit 2024"))
+    expect run_command(each("--games", "--games --limit 1", "--games --limit 2024"))
       == CommandResult { exit_code: 2, stderr: "error: --games needs a file to audit\n" }
   })
 }
