@@ -135,6 +135,8 @@ After `--games`, the demo audits each file, with a game on each line. It prints 
 
 With `--limit N` directly after `--games`, it stops each file at its first N bad games, and then prints the game that it stopped at in place of the counts. If N is missing, or isn't a whole number from 1 to 1,000,000,000, it audits nothing and exits with 2. It also exits with 2 if `--games` is left with no file to audit, as when a file named 2024 is taken for N.
 
+A file has to fit in half of the memory, together with 40 bytes for each bad game that's to be listed. The memory is the machine's, or a container's limit, or `STET_MEMORY` if that's set, as in `STET_MEMORY=2G`. So a machine with 24 GB admits about 12 GB. Any other file counts as one that can't be read, in a check or an audit: the demo names it on standard error, goes on to the next, and exits with 1.
+
 ## Speed
 These are typical times for 400 MB in memory, on four shared cores of a 2.7 GHz Xeon. They can vary by a third from run to run. A plain reader takes 620 ms.
 
@@ -197,6 +199,6 @@ These hold for every audit. Its plain reader is in plain_auditor.stet, and the c
 - That an audit passes over a run of good games without reading each one. The answers are proved either way.
 - That a piece's audit stops early under a limit. The answers are proved either way.
 - Which reason `Rules.new` or `Auditor.new` gives for a refusal, and which chunk a failure of `locate` names.
-- The demo, with its sample sport and invented games.
+- The demo, with its sample sport and invented games. test/memory.sh tries its rule on memory.
 
 The total size of summaries that you merge or join, and the position that `locate` reports, are checked at run time, and panic past 2^56 events. Times, memory and how soon `check` or a whole log's audit stops are only measured by hand.

@@ -4,7 +4,9 @@
 // audit.
 
 import io
+import runtime
 import scoring_log { Auditor, Fault, Rules, Verdict, Violation }
+import system
 import ./football { Event, Phase }
 
 const samples: List<Text> = [
@@ -12,6 +14,15 @@ const samples: List<Text> = [
 ]
 
 const max_limit = 1_000_000_000
+
+// The bytes that each bad game takes in a report.
+const bad_game_size = 40
+
+// The memory that a file and its bad games may take. What's really free can't be known, as other
+// programs may take it at any time.
+fn room() -> Size {
+  if runtime.read(:memory_limit) is some(memory) { memory / 2 } else { system.no_limit }
+}
 
 fn describe_violation(violation: Violation) -> Text {
   event = Event.all.first_where(known => known.byte == violation.event)
@@ -41,9 +52,21 @@ fn report(rules: Rules, name: Str, log: [u8]) -> Bool {
 }
 
 // Prints each bad game and then the counts, or where it stopped. Returns whether every game is
-// good.
-fn report_games(auditor: Auditor, name: Str, log: [u8]) -> Bool {
-  found = auditor.audit(log)
+// good. `limit` is the auditor's.
+fn report_games(auditor: Auditor, limit: Size?, name: Str, log: [u8]) -> Bool {
+  // If there may be more bad games than fit, the audit stops at the first that doesn't.
+  max_listed = (room() - log.size) / bad_game_size
+  found = if min(log.size, limit else log.size) <= max_listed {
+    auditor.audit(log)
+  } else {
+    auditor.with_limit(max_listed + 1).audit(log)
+  }
+
+  if found.bad_games.size > max_listed {
+    Log.line("error: {name}: its bad games are too many for memory, so give a lower --limit")
+    return false
+  }
+
   for game in found.bad_games {
     Console.print("{name} game {game.number} is {describe_fault(game.fault)}")
   }
@@ -55,10 +78,10 @@ fn report_games(auditor: Auditor, name: Str, log: [u8]) -> Bool {
 
 // Passes each file's name and contents to `judge`, which returns whether it's good. Returns the
 // exit code.
-fn judge_files(files: [Setting], judge: fn(Str, [u8]) -> Bool) -> u8 {
+fn judge_files<E>(files: [Setting], judge: fn(Str, [u8]) -> Bool fails E) -> u8 fails E {
   var code: u8 = 0
   for file in files {
-    log = io.read("{file}") catch e {
+    log = io.read("{file}", max_bytes: room()) catch e {
       code = io.report(1, "error: {e}")
       continue
     }
@@ -69,9 +92,12 @@ fn judge_files(files: [Setting], judge: fn(Str, [u8]) -> Bool) -> u8 {
   code
 }
 
-fn audit_files(auditor: Auditor, files: [Setting]) -> u8 {
+fn audit_files(limit: Size?, files: [Setting]) -> u8 {
   if files.is_empty() { return io.report(2, "error: --games needs a file to audit") }
-  judge_files(files, (name, log) => report_games(auditor, name, log))
+
+  var auditor = football.auditor()
+  if limit is some(count) { auditor = auditor.with_limit(count) }
+  judge_files(files, (name, log) => report_games(auditor, limit, name, log))
 }
 
 fn begins_with(arguments: [Setting], option: Str) -> Bool {
@@ -86,12 +112,11 @@ fn parse_limit(argument: Setting?) -> Size? {
 fn main() -> u8 {
   arguments = Env.args()
   if begins_with(arguments, "--games") {
-    auditor = football.auditor()
-    if not begins_with(arguments[1..], "--limit") { return audit_files(auditor, arguments[1..]) }
+    if not begins_with(arguments[1..], "--limit") { return audit_files(none, arguments[1..]) }
 
     limit = parse_limit(arguments.get(2))
       else return io.report(2, "error: --limit needs a whole number from 1 to {max_limit}")
-    return audit_files(auditor.with_limit(limit), arguments[3..])
+    return audit_files(limit, arguments[3..])
   }
 
   rules = football.rules()

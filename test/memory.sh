@@ -61,7 +61,7 @@ most=$((room / 42))
 yes G | head -n $most > most.log
 yes G | head -n $((most + 1)) > many.log
 
-too_many='error: "many.log": its bad games are too many for memory, so give a lower --limit'
+too_many='error: many.log: its bad games are too many for memory, so give a lower --limit'
 expect 1 "$ok_audit" "$too_many" --games many.log ok.log
 expect 1 "$ok_audit" "$too_many" --games --limit 1000000000 many.log ok.log
 
