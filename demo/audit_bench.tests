@@ -12,3 +12,15 @@ test "a limit of 100 saves over half the work on a piece of games with CR LF lin
   auditor = football.auditor()
   expect 2 * steps_to_audit(auditor.with_limit(100), piece) < steps_to_audit(auditor, piece)
 }
+
+test "a piece of bad games costs little more than those that are wanted, however long they are" {
+  pass_count = each(0, 200, 1500, 5000)
+  game = "(k{"p".repeat(pass_count)}|k)\r\n"
+  piece = game.repeat(piece_size / game.size + 2).bytes[game.size / 2..]
+  auditor = football.auditor()
+  for wanted in [1, 10, 100, 250] {
+    allowed = piece.first_items(3 * wanted * game.size / 2 + 32 * 1024)
+    if allowed.size == piece.size { continue }
+    expect steps_to_audit(auditor.with_limit(wanted), piece) < steps_to_audit(auditor, allowed)
+  }
+}
