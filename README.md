@@ -162,7 +162,9 @@ These are the best of ten audits of 400 MB of football, on four shared cores of 
 
 An audit keeps nothing for a good game. Each bad game takes 40 bytes in the report, and about twice that while the report is made. A piece's result also takes a few hundred bytes of its own. An `Auditor` takes 132 KiB, so make it once.
 
-With a limit of 100, 400 MB of nothing but bad games of two events takes 0.1 ms whole, and 6 ms in pieces of 1 MB. Either way it needs under 5 MB beyond the log. A limited audit reads 8 MiB at a time, so it may read that far past the last game that it lists, and takes about a fifth longer than a full audit if it never stops. Each piece keeps its own first bad games, so small pieces gain less: in pieces of 64 KiB such a log takes about 20 ms and 40 MB.
+With a limit of 100, 400 MB of nothing but bad games of two events takes 0.1 ms whole, and under 1 ms in pieces of 1 MB. Either way it needs under 5 MB beyond the log. A limited audit reads 8 MiB at a time, so it may read that far past the last game that it lists, and takes about a fifth longer than a full audit if it never stops.
+
+A piece of over 128 KiB judges from its first 16 KiB how far it has to read. So the invented games with CR LF line ends, which are all bad, take about 30 ms in parallel pieces of 1 MB with a limit of 100, against 135 ms with none. But each piece has to find its own first bad games, so one that has fewer than the limit is read to its end, and small pieces gain less: in pieces of 64 KiB the games of two events take about 20 ms and 40 MB.
 
 The shuffle is only used in an optimized build, and on x86-64 it takes AVX2.
 
@@ -197,7 +199,7 @@ These hold for every audit. Its plain reader is in plain_auditor.stet, and the c
 - The real vector instructions and threads, which ordinary tests don't run. test/large.sh compares an optimized build with a separate plain reader, on checks of up to 300 MB and audits of up to 400 MB, with and without a limit. Its sports include those that begin at byte 0, end at byte 255, just fit the slots or just miss them.
 - Which sports get two events to a shuffle. The answers are proved either way.
 - That an audit passes over a run of good games without reading each one. The answers are proved either way.
-- That a piece's audit stops early under a limit. The answers are proved either way.
+- That a piece's audit stops early under a limit, which demo/audit_bench.tests shows by counting its steps. The answers are proved either way.
 - Which reason `Rules.new` or `Auditor.new` gives for a refusal, and which chunk a failure of `locate` names.
 - The demo, with its sample sport and invented games. test/memory.sh tries its rule on memory.
 

@@ -51,19 +51,42 @@ fn Auditor.audit_in_batches(self, log: [u8], size: Size) -> Report {
   @finish(tally)
 }
 
-// Audits a piece in the same way.
-fn Auditor.read_in_batches(self, events: [u8], size: Size) -> Stretch {
-  require size > 0
+// About ten games of ordinary length. One core reads these while any others wait.
+const sample_size = 16 * 1024
+
+// A batch may hold a whole piece, so under a limit a piece begins with a sample of its games. But a
+// piece of one part already stops as soon as it can.
+fn Auditor.first_batch_size(self, piece_size: Size) -> Size {
+  if @limit is none or piece_size <= audit_part_size { @batch_size() } else { sample_size }
+}
+
+// How many more events should bring enough bad games, if `read_size` events had `bad_count`.
+fn Auditor.forecast(self, read_size: Size, bad_count: Size) -> i128 {
+  some(limit) = @limit else return Size.largest()
+  if bad_count == 0 { return Size.largest() }
+
+  // The games that are cut off at each end weren't counted, and make about one more.
+  expected = i128(read_size) * limit / (bad_count + 1)
+
+  // It aims a quarter too far, so that it seldom falls short, and batches grow if it does.
+  expected * 5 / 4 - read_size
+}
+
+// Audits a piece in the same way. After the first batch, each is as long as the bad games so far
+// call for, up to `max_size`.
+fn Auditor.read_in_batches(self, events: [u8], first_size: Size, max_size: Size) -> Stretch {
+  require max_size > 0
   claim @has_read(events, result)
   claim never panics
 
-  var at = min(size, events.size)
+  var at = min(first_size, events.size)
   var whole = @read_in_parts(events[..at], audit_part_size)
   while at < events.size and not @is_enough(whole.bad_count()) {
     // `whole` covers the batches before `at`, unless it stopped in the last one.
     invariant at <= events.size and @has_read(events[..at], whole)
     decreases events.size - at
 
+    size = Size(@forecast(at, whole.bad_count()).clamp(1, max_size))
     batch = events[at..].first_items(size)
     stretch = @read_in_parts(batch, audit_part_size)
     prove @are_stretches(events[..at + stretch.size()], whole, stretch)

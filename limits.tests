@@ -130,7 +130,11 @@ test "the size of the parts or batches doesn't change a limited report" (
   expected = league.audit(log)
   step: Size = part % 40 + 1
   expect auditor.audit_in_batches(log, step) == expected
-  for stretch in [auditor.read_in_parts(log, step), auditor.read_in_batches(log, step)] {
+  for stretch in [
+    auditor.read_in_parts(log, step),
+    auditor.read_in_batches(log, step, step),
+    auditor.read_in_batches(log, step, log.size + 1),
+  ] {
     piece = PieceAudit { position: 0, size: log.size, settings: auditor.settings(), stretch }
     expect auditor.join([piece], log.size) == expected
   }
@@ -144,6 +148,13 @@ test "a piece of nothing but bad games keeps no more than are wanted" {
 
 test "a piece isn't read past the batch that brings enough bad games" {
   piece = "(x)(G)(x)" + "(G)".repeat(100)
-  tally = limited_to(2).read_in_batches(piece, 4).rest else panic("the piece has a cut")
-  expect tally.reported_size + tally.open_size == 12
+  tally = limited_to(2).read_in_batches(piece, 4, 4).rest else panic("the piece has a cut")
+  expect tally.reported_size + tally.open_size == 10
+}
+
+test "the next batch is as long as the bad games so far call for, and a quarter more in all" {
+  expect limited_to(100).forecast(16_000, 9) == 184_000
+  expect limited_to(1000).forecast(16_000, 999) == 4000
+  expect limited_to(100).forecast(16_000, 0) >= limited_to(100).batch_size()
+  expect limited_to(1 << 56).forecast(1 << 56, 1) >= limited_to(100).batch_size()
 }

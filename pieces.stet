@@ -28,7 +28,7 @@ pub fn Auditor.audit_piece(self, position: Size, piece: [u8]) -> PieceAudit {
   claim never panics
   claim terminates
 
-  stretch = @read_in_batches(piece, @batch_size())
+  stretch = @read_in_batches(piece, @first_batch_size(piece.size), @batch_size())
   PieceAudit { position, size: piece.size, settings: @settings(), stretch }
 }
 

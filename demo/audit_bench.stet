@@ -15,13 +15,14 @@ table Archive | description: Str {
   invented    | "invented games, 300 of them bad"
   short       | "games of 8 events, 300 of them bad"
   all_bad     | "invented games, all of them bad"
+  cr_lf       | "invented games, with CR LF line ends"
   short_bad   | "games of 2 events, all of them bad"
   huge        | "one huge game, which is bad"
 }
 
 fn Archive.clean_log(self) -> List<u8> {
   match self {
-    :invented | :all_bad => games.invent(1, archive_size)
+    :invented | :all_bad | :cr_lf => games.invent(1, archive_size)
     :short | :short_bad => "(kp|kt)\n".repeat(archive_size / 8).into_bytes()
     :huge => "(k{"p".repeat(archive_size)}|k)\n".into_bytes()
   }
@@ -73,7 +74,12 @@ fn main() {
     if archive is :short_bad {
       log = "G\n".repeat(archive_size / 2).into_bytes()
     } else {
-      spoil(edit log, gap: if archive is :all_bad { 1 } else { log.size.ceil_div(300) })
+      if archive is :cr_lf {
+        log = log.replace("\n", "\r\n")
+      } else {
+        spoil(edit log, gap: if archive is :all_bad { 1 } else { log.size.ceil_div(300) })
+      }
+
       time("audit whole", () => counts(auditor.audit(log)))
       time("audit in pieces", () => counts(audit_in_pieces(auditor, log)))
     }

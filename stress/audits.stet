@@ -144,6 +144,30 @@ fn compare_football(edit rng: random.Rng) {
   expect_counts(league.compare(log, edit rng), game_count, bad_count: 300)
 }
 
+// Each game is impossible at its CR. Each piece has some 600 of them, and stops after a few
+// batches.
+fn compare_cr_lf() {
+  log = games.invent(1, 400_000_000).replace("\n", "\r\n")
+  var bad_games = List<BadGame>(), position = 0
+  for number in 1..=100 {
+    at = position + log[position..].find_or_end('\r')
+    fault = Fault.impossible(Violation { position: at, event: '\r', state: start })
+    bad_games.push(BadGame { number, position, size: at + 2 - position, fault })
+    position = at + 2
+  }
+
+  auditor = football.auditor().with_limit(100)
+  size = 1_000_000
+  pieces = parallel.filled_by(log.size.ceil_div(size), k => {
+    auditor.audit_piece(k * size, log[k * size..].first_items(size))
+  })
+
+  expected = Report { game_count: 100, bad_games, is_limit_reached: true }
+  if auditor.audit(log) != expected or auditor.join(pieces, log.size) != expected {
+    panic("the report on CR LF lines isn't their first 100 games")
+  }
+}
+
 // Every event shuffles the states, so one wrong lookup shows in a game's final state. Games are of
 // about `game_size` events.
 fn compare_shuffles(alphabet: [u8], game_size: Int, edit rng: random.Rng) {
@@ -179,6 +203,7 @@ pub fn compare_all(edit rng: random.Rng) {
   compare_only_bad_games(goals(:opens('(')), edit rng)
   compare_only_bad_games(goals(:closes(')')), edit rng)
   compare_football(edit rng)
+  compare_cr_lf()
   for alphabet in Alphabet.all {
     for game_size in [10, 3000, 300_000] {
       compare_shuffles(alphabet.events(), game_size, edit rng)
