@@ -55,28 +55,4 @@ proof fn reads_alike(auditor: Auditor, other: Auditor, events: [u8], stretch: St
   require auditor.means_same_as(other), other.has_read(events, stretch)
 
   claim auditor.has_read(events, stretch)
-
-  if stretch.rest is some(tally) {
-    games = events[..stretch.size()][stretch.lead.size..][..tally.reported_size]
-    lists_alike(auditor, other, games, tally.report.game_count, tally.report.bad_games)
-  }
-}
-
-proof fn lists_alike(
-  auditor: Auditor,
-  other: Auditor,
-  log: [u8],
-  count: Int,
-  bad_games: [BadGame],
-) {
-  require auditor.means_same_as(other), other.lists(log, count, bad_games)
-
-  claim auditor.lists(log, count, bad_games)
-  decreases log.size
-
-  if log.size > 0 {
-    from = auditor.boundary.last_start(log)
-    kept = bad_games.size - Int(not auditor.is_good(log[from..]))
-    lists_alike(auditor, other, log[..from], count - 1, bad_games[..kept])
-  }
 }
