@@ -140,6 +140,19 @@ test "the size of the parts or batches doesn't change a limited report" (
   }
 }
 
+test "the last game that's wanted is found, however long after the others it comes" {
+  auditor = limited_to(100)
+  log = "(x)".repeat(99) + "(G)".repeat(100_000) + "(x)".repeat(5)
+  early = List.filled_by(99, k => {
+    impossible(k + 1, position: 3 * k, size: 3, at: 3 * k + 1, event: 'x', state: 1)
+  })
+
+  last = impossible(100_100, position: 300_297, size: 3, at: 300_298, event: 'x', state: 1)
+  expected = stopped_at(100_100, early + [last])
+  expect auditor.audit(log) == expected
+  expect auditor.join([auditor.audit_piece(0, log)], log.size) == expected
+}
+
 test "a piece of nothing but bad games keeps no more than are wanted" {
   auditor = goals(each(Boundary.opens('('), Boundary.closes(')'))).auditor().with_limit(3)
   piece = auditor.audit_piece(99, "(x)".repeat(each(10, audit_part_size)))

@@ -81,6 +81,13 @@ test "a join is refused if a piece is left out, is repeated or runs past the end
   expect auditor.join(pieces, 16) fails BadCover.beyond_end(16)
 }
 
+test "a position past the end is refused as that, even if two pieces cover it" {
+  auditor = goals(:opens('(')).auditor()
+  pieces = [0, 3, 3].map(position => auditor.audit_piece(position, "(G)"))
+  expect auditor.join(pieces, 3) fails BadCover.beyond_end(3)
+  expect auditor.join(pieces, 4) fails BadCover.covered_twice(3)
+}
+
 test "an empty log needs no pieces, and an empty piece is ignored wherever it is" {
   auditor = goals(:opens('(')).auditor()
   expect auditor.join([], 0) == Report { game_count: 0 }

@@ -45,3 +45,14 @@ test "a refusal says what's wrong" {
   conflict = BadRules.conflict(kick_off, Move { ..kick_off, to: 2 })
   expect "{conflict}" == "in state 0, event 107 leads to both 1 and 2"
 }
+
+fn refusal_text(start: State, broken: State, moves: [Move]) -> Text? {
+  _ = Rules.new(start, broken, moves) catch e { return "{e}" }
+  none
+}
+
+test "a broken start is refused before a move that leaves the broken state" {
+  moves = [Move { from: 2, event: 'G', to: 1 }]
+  expect refusal_text(2, 2, moves) == "the start state is the broken state"
+  expect refusal_text(0, 2, moves) == "event 71 leads out of the broken state, to state 1"
+}

@@ -48,6 +48,40 @@ test "a piece that was audited with another boundary, other finishing states or 
   }
 }
 
+test "settings differ even if no log could tell them apart" {
+  renumbered = [
+    Move { from: 0, event: '(', to: 3 },
+    Move { from: 3, event: 'G', to: 3 },
+    Move { from: 3, event: ')', to: 0 },
+  ]
+
+  other = each(
+    goals(:opens('('), finishing: [0, 15]),
+    with_moves(usual_moves() + [Move { from: 5, event: 'G', to: 5 }]),
+    with_moves(renumbered),
+  )
+
+  pieces = [usual().audit_piece(0, "(G)"), other.auditor().audit_piece(3, "(G)")]
+  expect usual().join(pieces, 6) fails BadCover.other_settings(3)
+}
+
+test "a limit that was replaced is no part of a piece's settings" {
+  auditor = usual().with_limit(2)
+  pieces = [
+    usual().with_limit(1).with_limit(2).audit_piece(0, "(x)(G)(x)"),
+    auditor.audit_piece(9, "(G)(x)"),
+  ]
+
+  expect auditor.join(pieces, 15) == Report {
+    game_count: 3,
+    bad_games: [
+      impossible(1, position: 0, size: 3, at: 1, event: 'x', state: 1),
+      impossible(3, position: 6, size: 3, at: 7, event: 'x', state: 1),
+    ],
+    is_limit_reached: true,
+  }
+}
+
 test "auditors mix if their settings mean the same, and an empty piece's don't matter" {
   reworded = with_moves(usual_moves().reversed() + [Move { from: 1, event: 'x', to: 2 }])
   second = League { ..reworded, finishing: [0, 0] }.auditor()

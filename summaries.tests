@@ -79,6 +79,16 @@ test "the earliest impossible event is found in its chunk, and placed in the who
   expect rules.locate(bad, chunks[2]) == Violation { position: 4, event: 'G', state: 0 }
 }
 
+test "merged summaries count as one chunk, so the events of both are needed again" {
+  rules = goals_in_play()
+  summaries = [rules.summarize("(G"), rules.summarize("G)(").then(rules.summarize("G)G"))]
+  :impossible_in(bad) = rules.join(summaries) else panic("the log is bad")
+  expect bad == BadChunk { index: 1, offset: 2, size: 6, entry: 1 }
+  expect rules.locate(bad, "G)(G)G") == Violation { position: 7, event: 'G', state: 0 }
+  expect rules.locate(bad, "G)G") fails WrongChunk { index: 1 }
+  expect "{WrongChunk { index: 1 }}" == "these aren't the events that were summarized as chunk 1"
+}
+
 test "a chunk of another size, or with nothing wrong in it, is refused" {
   rules = goals_in_play()
   :impossible_in(bad) = join_chunks(rules, ["(", "G)G"]) else panic("the log is bad")

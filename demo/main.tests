@@ -81,6 +81,27 @@ test "--games exits with 0 if no game is bad" with scenarios {
   })
 }
 
+test "a game that's cut off passes a check, but not an audit" with scenarios {
+  scenarios.run(main, autostart: false, files: [("cut.log", "(kp|k")], () => {
+    expect run_command("cut.log")
+      == CommandResult { stdout: "cut.log is possible, and it ends in the second half\n" }
+    expect run_command("--games cut.log") == CommandResult {
+      exit_code: 1,
+      stdout: "cut.log game 1 is unfinished: it ends in the second half\n"
+        + "cut.log games: 1, bad: 1\n",
+    }
+  })
+}
+
+test "a CR is an unknown event" with scenarios {
+  scenarios.run(main, autostart: false, files: [("cr.log", "(kp|kt)\r\n")], () => {
+    expect run_command("cr.log") == CommandResult {
+      exit_code: 1,
+      stdout: "cr.log is impossible at byte 7: an unknown event after the final whistle\n",
+    }
+  })
+}
+
 table audit_of(file: Given) -> Str {
   :good               => "good games: 1, bad: 0\n"
   :bad                => "bad game 1 is impossible at byte 5: a goal after the final whistle\nbad games: 1, bad: 1\n"
