@@ -25,7 +25,9 @@ part rules
 part settings
 part slots
 part state_maps
+part stretches
 part summaries
+part whole_games
 
 // Large enough that starting a chunk costs next to nothing, and small enough that the cores finish
 // a batch at nearly the same time.
