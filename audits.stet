@@ -1,4 +1,15 @@
 // Listing every bad game in a log.
+//
+// A whole log and a caller's piece of one are read in the same way, in smaller and smaller units:
+// - Batches are read one after another, with a look at the limit after each. With no limit, there's
+//   just one (batches.stet).
+// - A batch is cut into parts, which the cores read at once. Each gives a `Stretch`, and those are
+//   merged in the log's order (stretches.stet).
+// - The whole games in a part are taken in runs (whole_games.stet). A run with no bad game is
+//   passed over (good_runs.stet), and any other is read a game at a time.
+//
+// Only a run has to begin and end between games. `audit` and the join of pieces (pieces.stet) each
+// end up with a `Tally` of the log, which `finish` turns into the report.
 
 part of scoring_log
 
@@ -22,7 +33,28 @@ pub fn Auditor.audit(self, log: [u8]) -> Report {
   claim never panics
   claim terminates
 
-  @audit_in_batches(log, @batch_size())
+  @audit_at_pace(log, Pace {})
+}
+
+fn Auditor.audit_at_pace(self, log: [u8], pace: Pace) -> Report {
+  claim @is_audit(log, result)
+  claim never panics
+
+  Stretch { rest, .. } = @read_in_batches(log, :log, pace)
+  @finish(rest else panic("a log begins with a game"))
+}
+
+// Returns the report on a log. The tally covers all of it, or else enough bad games.
+fn Auditor.finish(self, take tally: Tally) -> Report {
+  proved require tally.size() <= Size.largest(), tally.fits()
+  claim every log: [u8] {
+    if @has_tallied(log, old tally) { @is_audit(log, result) }
+  }
+
+  claim never panics
+
+  if not @is_enough(tally.report.bad_games.size) { @end_game(edit tally) }
+  @cut_to_limit(take tally.report)
 }
 
 // Returns the same event, as it's placed when `count` more come before it.

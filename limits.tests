@@ -128,12 +128,12 @@ test "the size of the parts or batches doesn't change a limited report" (
   (league, log) = any_limited_audit(edit rng, size)
   auditor = league.auditor()
   expected = league.audit(log)
-  step: Size = part % 40 + 1
-  expect auditor.audit_in_batches(log, step) == expected
+  step: BatchSize = part % 40 + 1
+  expect auditor.audit_at_pace(log, Pace { max_size: step }) == expected
   for stretch in [
     auditor.read_in_parts(log, step),
-    auditor.read_in_batches(log, step, step),
-    auditor.read_in_batches(log, step, log.size + 1),
+    auditor.read_in_batches(log, :piece, Pace { sample_size: step, max_size: step }),
+    auditor.read_in_batches(log, :piece, Pace { sample_size: step, max_size: log.size + 1 }),
   ] {
     piece = PieceAudit { position: 0, size: log.size, settings: auditor.settings(), stretch }
     expect auditor.join([piece], log.size) == expected
@@ -161,13 +161,22 @@ test "a piece of nothing but bad games keeps no more than are wanted" {
 
 test "a piece isn't read past the batch that brings enough bad games" {
   piece = "(x)(G)(x)" + "(G)".repeat(100)
-  tally = limited_to(2).read_in_batches(piece, 4, 4).rest else panic("the piece has a cut")
+  stretch = limited_to(2).read_in_batches(piece, :piece, Pace { sample_size: 4, max_size: 4 })
+  tally = stretch.rest else panic("the piece has a cut")
   expect tally.reported_size + tally.open_size == 10
 }
 
+test "a log's first game counts toward its limit, though no cut comes before it" {
+  stretch = limited_to(1).read_in_batches("x" + "(G)".repeat(100), :log, Pace { max_size: 4 })
+  tally = stretch.rest else panic("a log begins with a game")
+  expect tally.reported_size + tally.open_size == 4
+}
+
 test "the next batch is as long as the bad games so far call for, and a quarter more in all" {
-  expect limited_to(100).forecast(16_000, 9) == 184_000
-  expect limited_to(1000).forecast(16_000, 999) == 4000
-  expect limited_to(100).forecast(16_000, 0) >= limited_to(100).batch_size()
-  expect limited_to(1 << 56).forecast(1 << 56, 1) >= limited_to(100).batch_size()
+  pace = Pace { sample_size: 16_000 }
+  expect limited_to(100).batch_size(pace, 0, 0) == 16_000
+  expect limited_to(100).batch_size(pace, 16_000, 9) == 184_000
+  expect limited_to(1000).batch_size(pace, 16_000, 999) == 4000
+  expect limited_to(100).batch_size(pace, 16_000, 0) == pace.max_size
+  expect limited_to(1 << 56).batch_size(pace, 1 << 56, 1) == pace.max_size
 }

@@ -67,6 +67,14 @@ spec fn Auditor.has_read(self, events: [u8], stretch: Stretch) -> Bool {
     and (stretch.size() == events.size or @is_enough(stretch.bad_count()))
 }
 
+// A log has no lead, as it begins with a game whether or not it begins with a cut.
+spec fn Auditor.has_read_as(self, source: Source, events: [u8], stretch: Stretch) -> Bool {
+  match source {
+    :log => stretch.lead.size == 0 and stretch.rest is some(tally) and @has_tallied(events, tally)
+    :piece => @has_read(events, stretch)
+  }
+}
+
 // `earlier` covers the first of these events, and `later` covers the rest.
 spec fn Auditor.are_stretches(self, events: [u8], earlier: Stretch, later: Stretch) -> Bool {
   earlier.size() <= events.size

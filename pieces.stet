@@ -21,7 +21,7 @@ pub fn Auditor.audit_piece(self, position: Size, piece: [u8]) -> PieceAudit {
   claim never panics
   claim terminates
 
-  stretch = @read_in_batches(piece, @first_batch_size(piece.size), @batch_size())
+  stretch = @read_in_batches(piece, :piece, Pace.for_piece(piece.size))
   PieceAudit { position, size: piece.size, settings: @settings(), stretch }
 }
 

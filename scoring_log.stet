@@ -2,15 +2,23 @@
 //
 // Declare a sport with `Rules.new`, and pass a log with one byte for each event to `check`. For a
 // log that comes in pieces, `summarize` each piece, `join` the summaries, and `locate` the event.
+// To list every bad game instead, make an `Auditor`, and `audit` the log.
+//
+// A piece is what a caller cuts from a log. A chunk is what one `Summary` covers, so it's either a
+// piece or a slice that `check` cuts for itself. `check` takes its chunks a batch at a time, and
+// can stop after each batch. A large chunk is cut into parts, for the cores to share. An audit has
+// no chunks, and audits.stet says how its batches, parts and runs relate.
 
 pub module
 
+import arrays
 import parallel
 import sha256
 
 part audit_laws
 part auditor
 part audits
+part batches
 part coverage
 part good_runs
 part laws

@@ -10,6 +10,7 @@
 part of scoring_log
 
 // What some neighboring events do, wherever they are in a log. `rest` is none if they have no cut.
+// If they're known to begin a log, the lead is empty, and they're all in `rest`.
 type Stretch { lead: Lead, rest: Tally? }
 
 // The number of bad games that lie wholly in it.
@@ -20,6 +21,10 @@ fn Stretch.bad_count(self) -> Size {
 // The events before a stretch's first cut, with their verdict from each state.
 type Lead { size: Size, verdicts: [Verdict; max_states] }
   claim every verdict in @verdicts { verdict.fits(@size) }
+
+fn Lead.empty() -> Lead {
+  Lead { size: 0, verdicts: arrays.map(unchanged, state => Verdict.possible(state)) }
+}
 
 // An audit so far, of events that begin with a game. Its positions count from the first of them.
 // `report` covers the first `reported_size`, and the rest are a game that's still open.
@@ -123,6 +128,15 @@ fn Auditor.merge(self, edit stretch: Stretch, take later: Stretch) {
   claim stretch.bad_count() >= later.bad_count()
   claim every events: [u8] {
     if @are_stretches(events, old stretch, later) { @is_stretch(events, stretch) }
+  }
+
+  claim if (old stretch).rest is some(earlier) {
+    stretch.lead.size == (old stretch).lead.size
+      and stretch.rest is some(tally)
+      and tally.fits()
+      and every events: [u8] {
+        if @are_tally_and_stretch(events, earlier, later) { @is_tally(events, tally) }
+      }
   }
 
   if edit stretch.rest is some(tally) {
