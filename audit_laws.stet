@@ -90,19 +90,20 @@ pub proof fn each_entry_is_right(auditor: Auditor, log: [u8], index: Size) {
   claim every earlier in report.bad_games[..index] { earlier.position < game.position }
   claim match auditor.rules.check(log[game.position..game.position + game.size]) {
     :possible(end) => game.fault == :unfinished(end)
-    :impossible(bad) => game.fault is :impossible(found)
-      and found.position == game.position + bad.position
-      and found.event == bad.event
-      and found.state == bad.state
+    :impossible(bad) => game.fault is :impossible(found) and found.is_after(bad, game.position)
   }
 
   lists_games(auditor, log[..report.extent(log)], report.game_count, report.bad_games)
   events = log[game.position..game.position + game.size]
   if game.fault is :impossible(found) {
-    never_was_broken(auditor.rules, events, found.position - game.position)
-    prove auditor.rules.state_at(events, found.position - game.position + 1) == auditor.rules.broken
-  } else {
-    never_was_broken(auditor.rules, events, events.size)
+    ends_broken(auditor.rules, auditor.rules.start, events, game.position, found)
+  }
+
+  if auditor.rules.check(events) is :impossible(bad) {
+    ends_broken(auditor.rules, auditor.rules.start, events, 0, bad)
+    if game.fault is :impossible(found) {
+      breaks_once(auditor.rules, events, 0, bad, game.position, found)
+    }
   }
 }
 
@@ -298,13 +299,13 @@ proof fn has_one_fault(auditor: Auditor, game: [u8], position: Int, fault: Fault
 
   if fault is :impossible(bad) {
     ends_broken(auditor.rules, auditor.rules.start, game, position, bad)
-    never_was_broken(auditor.rules, game, bad.position - position)
-    prove auditor.rules.state_at(game, bad.position - position + 1) == auditor.rules.broken
   }
 
   if other is :impossible(bad) {
     ends_broken(auditor.rules, auditor.rules.start, game, position, bad)
-    never_was_broken(auditor.rules, game, bad.position - position)
-    prove auditor.rules.state_at(game, bad.position - position + 1) == auditor.rules.broken
+  }
+
+  if fault is :impossible(bad) and other is :impossible(other_bad) {
+    breaks_once(auditor.rules, game, position, bad, position, other_bad)
   }
 }

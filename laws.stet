@@ -6,7 +6,7 @@ part of scoring_log
 // `bounds[k + 1]`, so the claims hold wherever the log is cut.
 fn Rules.check_in_pieces(self, log: [u8], bounds: [Int]) -> Verdict fails WrongChunk {
   proved require are_bounds(bounds, log.size)
-  claim succeeds and @is_verdict(log, result)
+  claim succeeds and @is_verdict_from(@start, log, result)
   claim never panics
   claim terminates
 
@@ -22,14 +22,12 @@ fn Rules.check_in_pieces(self, log: [u8], bounds: [Int]) -> Verdict fails WrongC
   match @join(summaries) {
     :possible(state) => {
       proof summaries_follow_reader(self, log, bounds, summaries, summaries.size)
-      proof never_was_broken(self, log, log.size)
       :possible(state)
     }
     :impossible_in(bad) => {
       proof summaries_follow_reader(self, log, bounds, summaries, bad.index)
       violation = @locate(bad, pieces[bad.index])
       proof resumes_at(@tables, @start, log[..violation.position], bad.offset)
-      proof never_was_broken(self, log, violation.position)
       :impossible(violation)
     }
   }
@@ -46,6 +44,15 @@ pub proof fn merging_undoes_a_cut(rules: Rules, log: [u8], cut: Size) {
     state_after(rules.tables, start, log)
       == state_after(rules.tables, state_after(rules.tables, start, log[..cut]), log[cut..])
   }
+}
+
+// The earliest impossible event is the one reported: the plain reader is never broken before it,
+// nor anywhere in a log that's possible.
+pub proof fn no_impossible_event_is_passed_over(rules: Rules, log: [u8]) {
+  spec good_size = if rules.check(log) is :impossible(found) { found.position } else { log.size }
+  claim every count in 0..=good_size { rules.state_at(log, count) != rules.broken }
+
+  never_was_broken(rules, log, good_size)
 }
 
 // Nothing that's added to a bad log makes it good, or changes which event is reported.
@@ -77,7 +84,8 @@ pub proof fn the_right_event_is_blamed(rules: Rules, log: [u8]) {
 
 // The verdict on a log decides the verdict on its first `size` events.
 proof fn verdict_of_prefix(rules: Rules, log: [u8], size: Int, whole: Verdict, prefix: Verdict) {
-  require 0 <= size <= log.size, rules.is_verdict(log, whole), rules.is_verdict(log[..size], prefix)
+  require 0 <= size <= log.size, rules.is_verdict_from(rules.start, log, whole)
+  require rules.is_verdict_from(rules.start, log[..size], prefix)
 
   claim if whole is :impossible(found) and found.position < size {
     prefix == whole
@@ -85,7 +93,13 @@ proof fn verdict_of_prefix(rules: Rules, log: [u8], size: Int, whole: Verdict, p
     prefix == :possible(rules.state_at(log, size))
   }
 
-  prove every count in 0..=size {
-    rules.state_at(log[..size], count) == rules.state_at(log, count)
+  never_was_broken(rules, log, if whole is :impossible(found) { found.position } else { log.size })
+  if whole is :impossible(found) and found.position < size {
+    ends_broken(rules, rules.start, log[..size], 0, found)
+  }
+
+  if prefix is :impossible(bad) {
+    ends_broken(rules, rules.start, log[..size], 0, bad)
+    if whole is :impossible(found) { breaks_once(rules, log, 0, bad, 0, found) }
   }
 }

@@ -92,10 +92,7 @@ spec fn Auditor.are_tally_and_stretch(self, events: [u8], earlier: Tally, later:
 spec fn Lead.carries_on(self, earlier: Verdict, size: Int, both: Verdict) -> Bool {
   :possible(state) = earlier else return both == earlier
   :impossible(bad) = @verdicts[state] else return both == @verdicts[state]
-  both is :impossible(moved)
-    and moved.position == size + bad.position
-    and moved.event == bad.event
-    and moved.state == bad.state
+  both is :impossible(moved) and moved.is_after(bad, size)
 }
 
 // Carrying a verdict on through a lead gives the plain reader's verdict on all of their events.

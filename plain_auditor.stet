@@ -37,24 +37,6 @@ spec fn Auditor.end_of(self, game: [u8]) -> State { state_after(@rules.tables, @
 // No event leads out of the broken state, so a game that may finish has no impossible event.
 spec fn Auditor.is_good(self, game: [u8]) -> Bool { @may_finish[@end_of(game)] }
 
-// `bad` is the first event to take the plain reader from `entry` to the broken state, if `offset`
-// events come before these.
-spec fn Rules.breaks_at(self, entry: State, events: [u8], offset: Int, bad: Violation) -> Bool {
-  0 <= bad.position - offset < events.size
-    and bad.event == events[bad.position - offset]
-    and bad.state == state_after(@tables, entry, events[..bad.position - offset])
-    and bad.state != @broken
-    and @tables[bad.event][bad.state] == @broken
-}
-
-// The plain reader's verdict on `events`, if they're entered in `entry`.
-spec fn Rules.is_verdict_from(self, entry: State, events: [u8], verdict: Verdict) -> Bool {
-  match verdict {
-    :possible(state) => state == state_after(@tables, entry, events) and state != @broken
-    :impossible(violation) => @breaks_at(entry, events, 0, violation)
-  }
-}
-
 // What's wrong with a bad game that has `position` events before it.
 spec fn Auditor.is_fault(self, game: [u8], position: Int, fault: Fault) -> Bool {
   match fault {
@@ -124,19 +106,9 @@ spec fn BadGame.is_after(self, game: BadGame, game_count: Int, size: Int) -> Boo
     and @position == size + game.position
     and @size == game.size
     and match game.fault {
-      :impossible(bad) => @fault is :impossible(moved)
-        and moved.position == size + bad.position
-        and moved.event == bad.event
-        and moved.state == bad.state
+      :impossible(bad) => @fault is :impossible(moved) and moved.is_after(bad, size)
       :unfinished(_) => @fault == game.fault
     }
-}
-
-// An impossible event leaves the plain reader broken at the end.
-proof fn ends_broken(rules: Rules, entry: State, events: [u8], offset: Int, bad: Violation) {
-  require rules.breaks_at(entry, events, offset, bad)
-
-  claim state_after(rules.tables, entry, events) == rules.broken
 }
 
 // A log that's cut between two games has the games of its first half, and then those of its second.

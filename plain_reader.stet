@@ -28,17 +28,27 @@ spec fn Rules.state_at(self, log: [u8], count: Int) -> State {
   state_after(@tables, @start, log[..count.clamp(0, log.size)])
 }
 
-// The plain reader's verdict: it stops at the first event that takes it to the broken state.
-spec fn Rules.is_verdict(self, log: [u8], verdict: Verdict) -> Bool {
+// `bad` is the first event to take the plain reader from `entry` to the broken state, if `offset`
+// events come before these. It's the first because no event leads out of that state.
+spec fn Rules.breaks_at(self, entry: State, events: [u8], offset: Int, bad: Violation) -> Bool {
+  0 <= bad.position - offset < events.size
+    and bad.event == events[bad.position - offset]
+    and bad.state == state_after(@tables, entry, events[..bad.position - offset])
+    and bad.state != @broken
+    and @tables[bad.event][bad.state] == @broken
+}
+
+// The plain reader's verdict on `events`, if they're entered in `entry`.
+spec fn Rules.is_verdict_from(self, entry: State, events: [u8], verdict: Verdict) -> Bool {
   match verdict {
-    :possible(state) => state == @state_at(log, log.size)
-      and every count in 0..=log.size { @state_at(log, count) != @broken }
-    :impossible(violation) => violation.position < log.size
-      and violation.event == log[violation.position]
-      and violation.state == @state_at(log, violation.position)
-      and @state_at(log, violation.position + 1) == @broken
-      and every count in 0..=violation.position { @state_at(log, count) != @broken }
+    :possible(state) => state == state_after(@tables, entry, events) and state != @broken
+    :impossible(violation) => @breaks_at(entry, events, 0, violation)
   }
+}
+
+// This is the same event as `bad`, as it's placed when `count` more come before it.
+spec fn Violation.is_after(self, bad: Violation, count: Int) -> Bool {
+  @position == count + bad.position and @event == bad.event and @state == bad.state
 }
 
 // A reader that isn't broken now never was.
@@ -53,4 +63,32 @@ proof fn never_was_broken(rules: Rules, log: [u8], count: Int) {
 // Nothing that comes after an impossible event makes a log good again.
 proof fn stays_broken(rules: Rules, events: [u8]) {
   claim state_after(rules.tables, rules.broken, events) == rules.broken
+}
+
+// An impossible event leaves the plain reader broken at the end.
+proof fn ends_broken(rules: Rules, entry: State, events: [u8], offset: Int, bad: Violation) {
+  require rules.breaks_at(entry, events, offset, bad)
+
+  claim state_after(rules.tables, entry, events) == rules.broken
+}
+
+// Only one event breaks a log, however many events are said to come before the log.
+proof fn breaks_once(
+  rules: Rules,
+  log: [u8],
+  offset: Int,
+  bad: Violation,
+  other_offset: Int,
+  other: Violation,
+) {
+  require rules.breaks_at(rules.start, log, offset, bad)
+  require rules.breaks_at(rules.start, log, other_offset, other)
+
+  claim other.is_after(bad, other_offset - offset)
+
+  // The reader isn't broken before either event, and is broken just after it.
+  never_was_broken(rules, log, bad.position - offset)
+  never_was_broken(rules, log, other.position - other_offset)
+  prove rules.state_at(log, bad.position - offset + 1) == rules.broken
+  prove rules.state_at(log, other.position - other_offset + 1) == rules.broken
 }

@@ -48,14 +48,13 @@ pub type Verdict = possible(State) | impossible(Violation)
 
 // Checks a whole log, on all cores.
 pub fn Rules.check(self, log: [u8]) -> Verdict {
-  claim @is_verdict(log, result)
+  claim @is_verdict_from(@start, log, result)
   claim never panics
   claim terminates
 
   // A short log, such as one game, needs no threads and no lists, unless it turns out to be bad.
   if log.size <= max_unshared_size {
     end = @map_of(log)[@start]
-    proof if end != @broken { never_was_broken(self, log, log.size) }
     if end != @broken { return :possible(end) }
   }
 
@@ -70,7 +69,7 @@ pub fn Rules.check(self, log: [u8]) -> Verdict {
 fn Rules.check_chunks(self, log: [u8], bounds: [Int], batch_size: Size) -> Verdict {
   require batch_size > 0
   proved require are_bounds(bounds, log.size)
-  claim @is_verdict(log, result)
+  claim @is_verdict_from(@start, log, result)
   claim never panics
 
   var state = @start
@@ -97,13 +96,11 @@ fn Rules.check_chunks(self, log: [u8], bounds: [Int], batch_size: Size) -> Verdi
         proof summaries_follow_reader(self, log, batch, summaries, bad.index)
         found = @locate(bad, chunk) catch _ { panic("a chunk disagrees with its own summary") }
         proof resumes_at(@tables, @start, log[..batch[0] + found.position], batch[bad.index])
-        proof never_was_broken(self, log, batch[0] + found.position)
         return :impossible(Violation { ..found, position: batch[0] + found.position })
       }
     }
   }
 
-  proof never_was_broken(self, log, log.size)
   :possible(state)
 }
 

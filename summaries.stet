@@ -102,20 +102,22 @@ spec fn state_through(start: State, summaries: [Summary]) -> State {
   last.ends[state_through(start, summaries[..summaries.size - 1])]
 }
 
-// Joins the summaries of a log's chunks, which have to be in the log's order.
-pub fn Rules.join(self, summaries: [Summary]) -> Joined {
-  claim if result is :possible(last) {
-    last == state_through(@start, summaries) and last != @broken
-  }
-
-  claim if result is :impossible_in(bad) {
-    bad.index < summaries.size
+// Following the summaries from `entry` leads to this state, or first breaks a rule in this chunk.
+spec fn Rules.is_joined_from(self, entry: State, summaries: [Summary], joined: Joined) -> Bool {
+  match joined {
+    :possible(last) => last == state_through(entry, summaries) and last != @broken
+    :impossible_in(bad) => bad.index < summaries.size
       and bad.offset == summaries[..bad.index].sum(summary => summary.size)
       and bad.size == summaries[bad.index].size
-      and bad.entry == state_through(@start, summaries[..bad.index])
+      and bad.entry == state_through(entry, summaries[..bad.index])
       and bad.entry != @broken
       and summaries[bad.index].ends[bad.entry] == @broken
   }
+}
+
+// Joins the summaries of a log's chunks, which have to be in the log's order.
+pub fn Rules.join(self, summaries: [Summary]) -> Joined {
+  claim @is_joined_from(@start, summaries, result)
 
   @join_from(@start, summaries)
 }
@@ -123,16 +125,7 @@ pub fn Rules.join(self, summaries: [Summary]) -> Joined {
 // Joins the summaries of some of a log's chunks, the first of which is entered in `entry`.
 fn Rules.join_from(self, entry: State, summaries: [Summary]) -> Joined {
   proved require entry != @broken
-  claim if result is :possible(last) { last == state_through(entry, summaries) and last != @broken }
-
-  claim if result is :impossible_in(bad) {
-    bad.index < summaries.size
-      and bad.offset == summaries[..bad.index].sum(summary => summary.size)
-      and bad.size == summaries[bad.index].size
-      and bad.entry == state_through(entry, summaries[..bad.index])
-      and bad.entry != @broken
-      and summaries[bad.index].ends[bad.entry] == @broken
-  }
+  claim @is_joined_from(entry, summaries, result)
 
   var state = entry, offset: Size = 0
   for index, summary in summaries {
@@ -174,13 +167,7 @@ pub fn Rules.locate(self, bad: BadChunk, chunk: [u8]) -> Violation fails WrongCh
     succeeds == (chunk.size == bad.size and state_after(@tables, bad.entry, chunk) == @broken)
   }
 
-  claim if succeeds and bad.entry != @broken {
-    0 <= result.position - bad.offset < chunk.size
-      and result.event == chunk[result.position - bad.offset]
-      and result.state == state_after(@tables, bad.entry, chunk[..result.position - bad.offset])
-      and result.state != @broken
-      and @next(result.state, result.event) == @broken
-  }
+  claim if succeeds and bad.entry != @broken { @breaks_at(bad.entry, chunk, bad.offset, result) }
 
   if chunk.size != bad.size { fail WrongChunk { index: bad.index } }
 
