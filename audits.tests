@@ -1,5 +1,5 @@
 import random
-import ./model { any_league, goals, impossible, unfinished }
+import ./model { any_league, five_games, goals, impossible, three_bad_games, unfinished }
 
 test "the report is the plain reader's" (seed: u32, size: u8) {
   var rng = random.new(seed)
@@ -8,18 +8,9 @@ test "the report is the plain reader's" (seed: u32, size: u8) {
   expect league.auditor().audit(log) == league.audit(log)
 }
 
-const five_games = "(GG)(G)G(G(x)G)()"
-
 test "a boundary that opens games begins one even where it's impossible" {
   auditor = goals(:opens('(')).auditor()
-  expect auditor.audit(five_games) == Report {
-    game_count: 5,
-    bad_games: [
-      impossible(2, position: 4, size: 4, at: 7, event: 'G', state: 0),
-      unfinished(3, position: 8, size: 2, state: 1),
-      impossible(4, position: 10, size: 5, at: 11, event: 'x', state: 1),
-    ],
-  }
+  expect auditor.audit(five_games) == Report { game_count: 5, bad_games: three_bad_games() }
 
   expect auditor.rules.check(five_games) is :impossible(Violation { position: 7, .. })
 }

@@ -1,14 +1,6 @@
 import random
-import ./model { League, any_league, goals, impossible, unfinished }
-
-const five_games = "(GG)(G)G(G(x)G)()"
-
-fn three_bad_games() -> List<BadGame> {
-  [
-    impossible(2, position: 4, size: 4, at: 7, event: 'G', state: 0),
-    unfinished(3, position: 8, size: 2, state: 1),
-    impossible(4, position: 10, size: 5, at: 11, event: 'x', state: 1),
-  ]
+import ./model {
+  League, any_league, bounds_of, five_games, goals, impossible, three_bad_games, unfinished,
 }
 
 fn limited_to(limit: Size) -> Auditor { goals(:opens('(')).auditor().with_limit(limit) }
@@ -95,7 +87,7 @@ test "a limited report is the plain reader's, whole or in shuffled pieces" (
   auditor = league.auditor()
   expect auditor.audit(log) == league.audit(log)
 
-  bounds = [0] + cuts.map(cut => Int(cut) % (log.size + 1)).sorted() + [log.size]
+  bounds = bounds_of(cuts, log.size)
   var places = List.filled_by(bounds.size - 1, k => (Size(bounds[k]), Size(bounds[k + 1])))
   rng.shuffle(edit places)
   expect auditor.audit_in_pieces(log, places) == league.audit(log)

@@ -1,10 +1,11 @@
-// A plain reader to compare the package with, and random sports to compare them on. The reader
-// works from the list of moves, and calls none of the package's functions.
+// A plain reader to compare the package with, and the sports and logs that the tests share. The
+// reader works from the list of moves, and calls none of the package's functions.
 
 import random
 import ./scoring_log {
   Auditor, BadGame, Boundary, Fault, Move, Report, Rules, State, Verdict, Violation,
 }
+import ./stress/samples { goal_moves }
 
 pub data Sport { start: State, broken: State, moves: List<Move> }
 
@@ -70,6 +71,11 @@ pub fn any_log_of(edit rng: random.Rng, alphabet: [u8], size: Size) -> List<u8> 
   List.filled_by(size, _ => alphabet[rng.below(alphabet.size)])
 }
 
+// Turns drawn cuts into the bounds of pieces that cover `size` events.
+pub fn bounds_of(cuts: [u8], size: Size) -> List<Int> {
+  [0] + cuts.map(cut => Int(cut) % (size + 1)).sorted() + [size]
+}
+
 // A sport, what a game of it is, and how many bad games are enough.
 pub data League { sport: Sport, boundary: Boundary, finishing: List<State>, limit: Size? = none }
 
@@ -108,9 +114,11 @@ pub fn League.audit(self, log: [u8]) -> Report {
   Report { game_count: games.size, bad_games }
 }
 
-// This is what's compared with the model, and no part of it.
+// These two are what's compared with the model, and no part of it.
+pub fn Sport.rules(self) -> Rules { Rules.new(@start, @broken, @moves) }
+
 pub fn League.auditor(self) -> Auditor {
-  auditor = Auditor.new(Rules.new(@sport.start, @sport.broken, @sport.moves), @boundary, @finishing)
+  auditor = Auditor.new(@sport.rules(), @boundary, @finishing)
   if @limit is some(limit) { auditor.with_limit(limit) } else { auditor }
 }
 
@@ -146,14 +154,23 @@ pub fn League.any_log(self, edit rng: random.Rng, size: Size) -> List<u8> {
 }
 
 // The sport of README.md, in which ')' leads to `after_game`.
-pub fn goals(boundary: Boundary, finishing: [State] = [0], after_game: State = 0) -> League {
-  moves: List<Move> = [
-    Move { from: 0, event: '(', to: 1 },
-    Move { from: 1, event: 'G', to: 1 },
-    Move { from: 1, event: ')', to: after_game },
-  ]
+pub fn goal_sport(after_game: State = 0) -> Sport {
+  Sport { start: 0, broken: 2, moves: goal_moves(after_game) }
+}
 
-  League { sport: Sport { start: 0, broken: 2, moves }, boundary, finishing }
+pub fn goals(boundary: Boundary, finishing: [State] = [0], after_game: State = 0) -> League {
+  League { sport: goal_sport(after_game), boundary, finishing }
+}
+
+pub const five_games = "(GG)(G)G(G(x)G)()"
+
+// The bad ones among `five_games`, if '(' opens them.
+pub fn three_bad_games() -> List<BadGame> {
+  [
+    impossible(2, position: 4, size: 4, at: 7, event: 'G', state: 0),
+    unfinished(3, position: 8, size: 2, state: 1),
+    impossible(4, position: 10, size: 5, at: 11, event: 'x', state: 1),
+  ]
 }
 
 pub fn impossible(

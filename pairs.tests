@@ -12,7 +12,7 @@ test "a summary is the plain reader's, whichever bytes the sport uses" (
   sport = any_sport_of(edit rng, alphabet)
   chunk = any_log_of(edit rng, alphabet, step_size + Int(size))
 
-  summary = Rules.new(sport.start, sport.broken, sport.moves).summarize(chunk)
+  summary = sport.rules().summarize(chunk)
   for start in 0..16 {
     expect summary.end_from(State(start)) == sport.state_after(State(start), chunk)
   }

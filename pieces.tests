@@ -1,5 +1,5 @@
 import random
-import ./model { any_league, goals, impossible, unfinished }
+import ./model { any_league, bounds_of, goals, three_bad_games }
 
 fn audit_between(auditor: Auditor, log: [u8], bounds: [Int]) -> List<PieceAudit> {
   List.filled_by(
@@ -17,7 +17,7 @@ test "the report is the plain reader's, wherever the log is cut and in any order
   league = any_league(edit rng)
   auditor = league.auditor()
   log = league.any_log(edit rng, size)
-  bounds = [0] + cuts.map(cut => Int(cut) % (log.size + 1)).sorted() + [log.size]
+  bounds = bounds_of(cuts, log.size)
 
   var pieces = audit_between(auditor, log, bounds)
   rng.shuffle(edit pieces)
@@ -63,14 +63,8 @@ fn five_pieces(auditor: Auditor) -> List<PieceAudit> {
 
 test "pieces may be joined in reverse" {
   auditor = goals(:opens('(')).auditor()
-  expect auditor.join(five_pieces(auditor).reversed(), 17) == Report {
-    game_count: 5,
-    bad_games: [
-      impossible(2, position: 4, size: 4, at: 7, event: 'G', state: 0),
-      unfinished(3, position: 8, size: 2, state: 1),
-      impossible(4, position: 10, size: 5, at: 11, event: 'x', state: 1),
-    ],
-  }
+  expect auditor.join(five_pieces(auditor).reversed(), 17)
+    == Report { game_count: 5, bad_games: three_bad_games() }
 }
 
 test "a join is refused if a piece is left out, is repeated or runs past the end" {

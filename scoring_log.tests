@@ -1,5 +1,5 @@
 import random
-import ./model { any_log, any_sport }
+import ./model { any_log, any_sport, bounds_of }
 
 test "the verdict is the plain reader's, wherever the log is cut" (
   seed: u32,
@@ -10,9 +10,9 @@ test "the verdict is the plain reader's, wherever the log is cut" (
   var rng = random.new(seed)
   sport = any_sport(edit rng)
   log = any_log(edit rng, size)
-  bounds = [0] + cuts.map(cut => Int(cut) % (log.size + 1)).sorted() + [log.size]
+  bounds = bounds_of(cuts, log.size)
 
-  rules = Rules.new(sport.start, sport.broken, sport.moves)
+  rules = sport.rules()
   expect rules.check_chunks(log, bounds, batch_size % 5 + 1) == sport.read(log)
   expect rules.check_in_pieces(log, bounds) == sport.read(log)
   expect rules.check(log) == sport.read(log)

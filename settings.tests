@@ -1,5 +1,6 @@
 import random
-import ./model { League, Sport, any_league, goals, impossible }
+import ./model { League, Sport, any_league, bounds_of, goals, impossible }
+import ./stress/samples { goal_moves }
 
 fn usual() -> Auditor { goals(:opens('(')).auditor() }
 
@@ -8,8 +9,6 @@ fn with_moves(moves: [Move]) -> League {
   league = goals(:opens('('))
   League { ..league, sport: Sport { ..league.sport, moves } }
 }
-
-fn usual_moves() -> List<Move> { goals(:opens('(')).sport.moves }
 
 fn limited_pieces() -> List<PieceAudit> {
   limited = usual().with_limit(1)
@@ -34,7 +33,7 @@ test "the earliest piece with other settings is named, even after the limit is r
 }
 
 test "a piece that was audited with another boundary, other finishing states or other rules is refused" {
-  lenient = with_moves(usual_moves() + [Move { from: 1, event: 'x', to: 1 }])
+  lenient = with_moves(goal_moves() + [Move { from: 1, event: 'x', to: 1 }])
   others: List<(League, Str)> = [
     (goals(:closes(')')), "G(G)"),
     (goals(:closes('(')), "G(G)"),
@@ -49,16 +48,10 @@ test "a piece that was audited with another boundary, other finishing states or 
 }
 
 test "settings differ even if no log could tell them apart" {
-  renumbered = [
-    Move { from: 0, event: '(', to: 3 },
-    Move { from: 3, event: 'G', to: 3 },
-    Move { from: 3, event: ')', to: 0 },
-  ]
-
   other = each(
     goals(:opens('('), finishing: [0, 15]),
-    with_moves(usual_moves() + [Move { from: 5, event: 'G', to: 5 }]),
-    with_moves(renumbered),
+    with_moves(goal_moves() + [Move { from: 5, event: 'G', to: 5 }]),
+    with_moves(goal_moves(playing: 3)),
   )
 
   pieces = [usual().audit_piece(0, "(G)"), other.auditor().audit_piece(3, "(G)")]
@@ -83,7 +76,7 @@ test "a limit that was replaced is no part of a piece's settings" {
 }
 
 test "auditors mix if their settings mean the same, and an empty piece's don't matter" {
-  reworded = with_moves(usual_moves().reversed() + [Move { from: 1, event: 'x', to: 2 }])
+  reworded = with_moves(goal_moves().reversed() + [Move { from: 1, event: 'x', to: 2 }])
   second = League { ..reworded, finishing: [0, 0] }.auditor()
   pieces = [
     usual().audit_piece(0, "(G)"),
@@ -175,7 +168,7 @@ test "a join gives a report just if each piece with events has its settings" (
   if rng.below(2) == 0 { league.limit = Size(rng.between(1, 3)) }
   (auditor, other) = (league.auditor(), league.after(change, edit rng).auditor())
   log = league.any_log(edit rng, size)
-  bounds = [0] + cuts.map(cut => Int(cut) % (log.size + 1)).sorted() + [log.size]
+  bounds = bounds_of(cuts, log.size)
 
   var pieces = List<PieceAudit>(), earliest: Size? = none
   for k in 0..bounds.size - 1 {

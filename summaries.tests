@@ -1,12 +1,12 @@
 import random
-import ./model { any_log, any_log_of, any_sport, any_sport_of }
+import ./model { any_log, any_log_of, any_sport, any_sport_of, goal_sport }
 
 test "a summary has the plain reader's end for every start" (seed: u32, size: u8) {
   var rng = random.new(seed)
   sport = any_sport(edit rng)
   chunk = any_log(edit rng, size)
 
-  summary = Rules.new(sport.start, sport.broken, sport.moves).summarize(chunk)
+  summary = sport.rules().summarize(chunk)
   expect summary.size == size
   for start in 0..16 {
     expect summary.end_from(State(start)) == sport.state_after(State(start), chunk)
@@ -43,7 +43,7 @@ test "every byte is an event, at every place in a chunk" {
 test "two summaries make the summary of both chunks, at every cut" (seed: u32) {
   var rng = random.new(seed)
   sport = any_sport(edit rng)
-  rules = Rules.new(sport.start, sport.broken, sport.moves)
+  rules = sport.rules()
   log = any_log(edit rng, 30)
 
   for cut in 0..=log.size {
@@ -51,28 +51,19 @@ test "two summaries make the summary of both chunks, at every cut" (seed: u32) {
   }
 }
 
-// A game is opened by '(' and closed by ')', and a goal is only possible in between.
-fn goals_in_play() -> Rules {
-  Rules.new(0, 2, [
-    Move { from: 0, event: '(', to: 1 },
-    Move { from: 1, event: 'G', to: 1 },
-    Move { from: 1, event: ')', to: 0 },
-  ])
-}
-
 fn join_chunks(rules: Rules, chunks: [Str]) -> Joined {
   rules.join(chunks.map(chunk => rules.summarize(chunk)))
 }
 
 test "a chunk is judged from the state that the chunks before it end in" {
-  rules = goals_in_play()
+  rules = goal_sport().rules()
   expect join_chunks(rules, []) == :possible(0)
   expect join_chunks(rules, ["(G", "", "GG", ")("]) == :possible(1)
   expect join_chunks(rules, ["(G)", "GG"]) is :impossible_in(BadChunk { index: 1, .. })
 }
 
 test "the earliest impossible event is found in its chunk, and placed in the whole log" {
-  rules = goals_in_play()
+  rules = goal_sport().rules()
   chunks: [Str; 4] = ["(G", "", "G)GG", "))"]
   :impossible_in(bad) = join_chunks(rules, chunks) else panic("the log is bad")
   expect bad == BadChunk { index: 2, offset: 2, size: 4, entry: 1 }
@@ -80,7 +71,7 @@ test "the earliest impossible event is found in its chunk, and placed in the who
 }
 
 test "merged summaries count as one chunk, so the events of both are needed again" {
-  rules = goals_in_play()
+  rules = goal_sport().rules()
   summaries = [rules.summarize("(G"), rules.summarize("G)(").then(rules.summarize("G)G"))]
   :impossible_in(bad) = rules.join(summaries) else panic("the log is bad")
   expect bad == BadChunk { index: 1, offset: 2, size: 6, entry: 1 }
@@ -90,13 +81,13 @@ test "merged summaries count as one chunk, so the events of both are needed agai
 }
 
 test "a chunk of another size, or with nothing wrong in it, is refused" {
-  rules = goals_in_play()
+  rules = goal_sport().rules()
   :impossible_in(bad) = join_chunks(rules, ["(", "G)G"]) else panic("the log is bad")
   expect rules.locate(bad, each("G)GG", "GG)")) fails WrongChunk { index: 1 }
 }
 
 test "the earliest impossible event is found on either side of a block's end" {
-  rules = goals_in_play()
+  rules = goal_sport().rules()
   position = each(1, block_size - 1, block_size, block_size + 1, 2 * block_size, 3 * block_size - 1)
   var chunk = List<u8>.filled(3 * block_size, 'G')
   chunk[0] = '('
@@ -119,7 +110,7 @@ test "a chunk that's run in parts has the plain reader's end for every start" (
   sport = any_sport(edit rng)
   chunk = any_log(edit rng, size)
 
-  ends = Rules.new(sport.start, sport.broken, sport.moves).map_of_parts(chunk, Int(part) + 1)
+  ends = sport.rules().map_of_parts(chunk, Int(part) + 1)
   for start in 0..16 { expect ends[start] == sport.state_after(State(start), chunk) }
 }
 
@@ -129,7 +120,7 @@ test "a chunk that would have too many parts is run in larger ones" {
   chunk =
     any_log_of(edit rng, "abcd", each(max_held_maps, max_held_maps + 1, 3 * max_held_maps - 1))
 
-  ends = Rules.new(sport.start, sport.broken, sport.moves).map_of_parts(chunk, 1)
+  ends = sport.rules().map_of_parts(chunk, 1)
   expect ends.any(end => end != sport.broken)
   for start in 0..16 { expect ends[start] == sport.state_after(State(start), chunk) }
 }
@@ -139,6 +130,6 @@ test "a large chunk's first and last events count" {
   chunk[0] = ')'
   chunk[1] = '('
   chunk[chunk.size - 1] = ')'
-  summary = goals_in_play().summarize(chunk)
+  summary = goal_sport().rules().summarize(chunk)
   expect summary.end_from(0) == 2 and summary.end_from(1) == 0
 }

@@ -46,11 +46,14 @@ table Given | stdout: Str | stderr: Str {
   folder    | ""          | "error: \"folder\": it's a folder\n"
 }
 
+fn given_files() -> List<(Str, [u8])> {
+  [("good", "(k|k)"), ("bad", "(k|k)G"), ("folder/game", "(k|k)")]
+}
+
 test "every file gets its own answer, whatever comes before it" (first: Given, rest: List<Given>)
     with scenarios {
   given = [first] + rest
-  files: List<(Str, [u8])> = [("good", "(k|k)"), ("bad", "(k|k)G"), ("folder/game", "(k|k)")]
-  scenarios.run(main, autostart: false, files: files, () => {
+  scenarios.run(main, autostart: false, files: given_files(), () => {
     expect run_command(given.map(file => file.name).join(" ")) == CommandResult {
       exit_code: if given.all(file => file is :good) { 0 } else { 1 },
       stdout: given.map(file => file.stdout).join(""),
@@ -59,9 +62,12 @@ test "every file gets its own answer, whatever comes before it" (first: Given, r
   })
 }
 
+const five_lines = "(kpG|kt)\n(kp|kt)G\n(kp\n(kp|kt)\n(kp|k"
+
+fn archives() -> List<(Str, [u8])> { [("a.log", five_lines), ("b.log", "(kpG|kt)\n")] }
+
 test "--games lists each bad game, and then the counts" with scenarios {
-  log = "(kpG|kt)\n(kp|kt)G\n(kp\n(kp|kt)\n(kp|k"
-  scenarios.run(main, autostart: false, files: [("a.log", log)], () => {
+  scenarios.run(main, autostart: false, files: archives(), () => {
     expect run_command("--games a.log") == CommandResult {
       exit_code: 1,
       stdout: "a.log game 2 is impossible at byte 16: a goal after the final whistle\n"
@@ -111,8 +117,7 @@ table audit_of(file: Given) -> Str {
 test "every file gets its own audit, whatever comes before it" (first: Given, rest: List<Given>)
     with scenarios {
   given = [first] + rest
-  files: List<(Str, [u8])> = [("good", "(k|k)"), ("bad", "(k|k)G"), ("folder/game", "(k|k)")]
-  scenarios.run(main, autostart: false, files: files, () => {
+  scenarios.run(main, autostart: false, files: given_files(), () => {
     expect run_command("--games " + given.map(file => file.name).join(" ")) == CommandResult {
       exit_code: if given.all(file => file is :good) { 0 } else { 1 },
       stdout: given.map(file => audit_of(file)).join(""),
@@ -131,11 +136,8 @@ test "--games is a file's name unless it comes first" with scenarios {
   })
 }
 
-const five_lines = "(kpG|kt)\n(kp|kt)G\n(kp\n(kp|kt)\n(kp|k"
-
 test "--limit applies to each file, and says where it stopped" with scenarios {
-  files: List<(Str, [u8])> = [("a.log", five_lines), ("b.log", "(kpG|kt)\n")]
-  scenarios.run(main, autostart: false, files: files, () => {
+  scenarios.run(main, autostart: false, files: archives(), () => {
     stopped = "a.log game 2 is impossible at byte 16: a goal after the final whistle\n"
       + "a.log game 3 is impossible at byte 21: the end of a line in the first half\n"
       + "a.log stopped at game 3, bad: 2\n"
@@ -147,9 +149,8 @@ test "--limit applies to each file, and says where it stopped" with scenarios {
 }
 
 test "a limit that isn't reached changes nothing" with scenarios {
-  files: List<(Str, [u8])> = [("a.log", five_lines), ("b.log", "(kpG|kt)\n")]
   limit = each("4", "004", "1000000000")
-  scenarios.run(main, autostart: false, files: files, () => {
+  scenarios.run(main, autostart: false, files: archives(), () => {
     expect run_command("--games --limit {limit} a.log") == run_command("--games a.log")
     expect run_command("--games --limit 1 b.log")
       == CommandResult { stdout: "b.log games: 1, bad: 0\n" }
@@ -169,7 +170,7 @@ test "a limit that's missing or wrong is refused, and nothing is audited" with s
     " 18446744073709551617 a.log",
   )
 
-  scenarios.run(main, autostart: false, files: [("a.log", five_lines)], () => {
+  scenarios.run(main, autostart: false, files: archives(), () => {
     expect run_command("--games --limit{rest}") == CommandResult {
       exit_code: 2,
       stderr: "error: --limit needs a whole number from 1 to 1000000000\n",

@@ -6,9 +6,7 @@ import scoring_log { Auditor, BadGame, Boundary, Fault, Move, Report, Rules, Sta
 import /demo/football { Event }
 import /demo/games
 import ./alphabets { Alphabet }
-
-const start: State = 0
-const broken: State = 15
+import ./samples { broken, goal_moves, random_bounds, shuffling_moves, start }
 
 data League { moves: List<Move>, boundary: Boundary, finishing: List<State> }
 
@@ -59,8 +57,7 @@ fn League.compare_under(self, limit: Size?, log: [u8], edit rng: random.Rng) -> 
 
   // With few pieces, the cores also share the work on each one.
   for cut_count in [2, 1000] {
-    cuts = List.filled_by(cut_count, _ => rng.below(log.size + 1))
-    bounds = [0] + cuts.sorted() + [log.size]
+    bounds = random_bounds(log.size, cut_count, edit rng)
     var pieces = parallel.filled_by(bounds.size - 1, k => {
       auditor.audit_piece(bounds[k], log[bounds[k]..bounds[k + 1]])
     })
@@ -80,16 +77,7 @@ fn expect_counts(report: Report, game_count: Int, bad_count: Int) {
   }
 }
 
-// The sport of README.md.
-fn goals(boundary: Boundary) -> League {
-  moves: List<Move> = [
-    Move { from: 0, event: '(', to: 1 },
-    Move { from: 1, event: 'G', to: 1 },
-    Move { from: 1, event: ')', to: 0 },
-  ]
-
-  League { moves, boundary, finishing: [0] }
-}
+fn goals(boundary: Boundary) -> League { League { moves: goal_moves(), boundary, finishing: [0] } }
 
 fn compare_short_games(edit rng: random.Rng) {
   var log = "(GG)".repeat(25_000_000).into_bytes()
@@ -168,15 +156,9 @@ fn compare_cr_lf() {
   }
 }
 
-// Every event shuffles the states, so one wrong lookup shows in a game's final state. Games are of
-// about `game_size` events.
+// Games are of about `game_size` events.
 fn compare_shuffles(alphabet: [u8], game_size: Int, edit rng: random.Rng) {
-  var moves = List<Move>(), targets = List<State>.filled_by(15, state => State(state))
-  for event in alphabet {
-    rng.shuffle(edit targets)
-    for from, to in targets { moves.push(Move { from: State(from), event, to }) }
-  }
-
+  moves = shuffling_moves(alphabet, edit rng)
   byte = alphabet[0]
   var log = rng.bytes(1_000_000)
   for edit event in log {
@@ -186,7 +168,9 @@ fn compare_shuffles(alphabet: [u8], game_size: Int, edit rng: random.Rng) {
   for _ in 0..log.size / game_size { log[rng.below(log.size)] = byte }
   for _ in 0..5 { log[rng.below(log.size)] = byte -% 1 }
 
-  var league = League { moves, boundary: :opens(byte), finishing: targets }
+  // One event's moves lead to all of the unbroken states, in a random order.
+  finishing = moves.last_items(15).map(move => move.to)
+  var league = League { moves, boundary: :opens(byte), finishing }
   for finishing_count in [15, 14, 1] {
     league.finishing.truncate(finishing_count)
     for boundary in [Boundary.opens(byte), Boundary.closes(byte)] {

@@ -8,13 +8,12 @@ import /demo/football { Event }
 import /demo/games
 import ./alphabets { Alphabet }
 import ./audits
+import ./samples { broken, random_bounds, shuffling_moves, start }
 
 const log_size = 300_000_000
 
 // This is a little more than `check` takes in one batch.
 const smaller_log_size = 40_000_000
-const start: State = 0
-const broken: State = 15
 
 // This has its own table, so it shares nothing with the package but the moves.
 fn read_plainly(moves: [Move], log: [u8], from: State = start) -> Verdict {
@@ -32,8 +31,7 @@ fn read_plainly(moves: [Move], log: [u8], from: State = start) -> Verdict {
 
 // Checks a log as a caller would who holds it in pieces of any size.
 fn check_in_pieces(rules: Rules, log: [u8], cut_count: Size, edit rng: random.Rng) -> Verdict {
-  cuts = List.filled_by(cut_count, _ => rng.below(log.size + 1))
-  bounds = [0] + cuts.sorted() + [log.size]
+  bounds = random_bounds(log.size, cut_count, edit rng)
   pieces = List.filled_by(bounds.size - 1, k => log[bounds[k]..bounds[k + 1]])
   match rules.join(parallel.map(pieces, piece => rules.summarize(piece))) {
     :possible(state) => :possible(state)
@@ -83,15 +81,8 @@ fn compare_every_start(moves: [Move], chunk: [u8]) {
   }
 }
 
-// Football soon forgets what state it started in. Here every event shuffles the states, so one
-// wrong lookup anywhere shows in the final state.
 fn compare_shuffles(alphabet: [u8], size: Size, edit rng: random.Rng) {
-  var moves = List<Move>(), targets = List<State>.filled_by(15, state => State(state))
-  for event in alphabet {
-    rng.shuffle(edit targets)
-    for from, to in targets { moves.push(Move { from: State(from), event, to }) }
-  }
-
+  moves = shuffling_moves(alphabet, edit rng)
   var log = rng.bytes(size)
   for edit byte in log { byte = alphabet[Int(byte) * alphabet.size / 256] }
   compare(moves, log, edit rng, first_bad: none)
