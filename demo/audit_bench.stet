@@ -1,5 +1,5 @@
 // Times audits of football archives, each against a check of a clean log of the same size. Each
-// is audited both in full and with a limit.
+// is audited with a limit, and all but one in full too.
 
 import parallel
 import scoring_log { Auditor, Report }
@@ -11,13 +11,14 @@ const piece_size = 1_000_000
 const round_count = 10
 const limit = 100
 
-table Archive | description: Str {
-  invented    | "invented games, 300 of them bad"
-  short       | "games of 8 events, 300 of them bad"
-  all_bad     | "invented games, all of them bad"
-  cr_lf       | "invented games, with CR LF line ends"
-  short_bad   | "games of 2 events, all of them bad"
-  huge        | "one huge game, which is bad"
+// A full report on `short_bad` would take 8 GB, so it's only audited with a limit.
+table Archive | description: Str                       | has_full_audit: Bool {
+  invented    | "invented games, 300 of them bad"      | true
+  short       | "games of 8 events, 300 of them bad"   | true
+  all_bad     | "invented games, all of them bad"      | true
+  cr_lf       | "invented games, with CR LF line ends" | true
+  short_bad   | "games of 2 events, all of them bad"   | false
+  huge        | "one huge game, which is bad"          | true
 }
 
 fn Archive.clean_log(self) -> List<u8> {
@@ -28,8 +29,18 @@ fn Archive.clean_log(self) -> List<u8> {
   }
 }
 
+// Turns the archive's clean log into the one that its description promises.
+fn Archive.spoil(self, edit log: List<u8>) {
+  match self {
+    :invented | :short | :huge => spoil_whistles(edit log, gap: log.size.ceil_div(300))
+    :all_bad => spoil_whistles(edit log, gap: 1)
+    :cr_lf => log = log.replace("\n", "\r\n")
+    :short_bad => log = "G\n".repeat(archive_size / 2).into_bytes()
+  }
+}
+
 // Turns final whistles into the starts of games, at least `gap` events apart.
-fn spoil(edit log: [u8], gap: Int) {
+fn spoil_whistles(edit log: [u8], gap: Int) {
   var from = 0
   while from < log.size and log[from..].find(Event.final_whistle.byte) is some(distance) {
     log[from + distance] = Event.new_game.byte
@@ -67,19 +78,10 @@ fn main() {
     Console.print(archive.description)
     var log = archive.clean_log()
     time("check when clean", () => "{rules.check(log)}")
-
     time("limit when clean", () => counts(limited.audit(log)))
 
-    // A full report on this one would take 8 GB.
-    if archive is :short_bad {
-      log = "G\n".repeat(archive_size / 2).into_bytes()
-    } else {
-      if archive is :cr_lf {
-        log = log.replace("\n", "\r\n")
-      } else {
-        spoil(edit log, gap: if archive is :all_bad { 1 } else { log.size.ceil_div(300) })
-      }
-
+    archive.spoil(edit log)
+    if archive.has_full_audit {
       time("audit whole", () => counts(auditor.audit(log)))
       time("audit in pieces", () => counts(audit_in_pieces(auditor, log)))
     }

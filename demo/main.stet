@@ -5,18 +5,16 @@
 
 import io
 import runtime
-import scoring_log { Auditor, Fault, Rules, Verdict, Violation }
+import scoring_log { Fault, Report, Rules, Verdict, Violation }
 import system
 import ./football { Event, Phase }
+import ./listing { Lister }
 
 const samples: List<Text> = [
   "(kppGkt|kpPG)", "(kp|kt|kx|kpp|GGGxG)", "(kpt|kpGkp)G", "(kpGG", "(kpP",
 ]
 
 const max_limit = 1_000_000_000
-
-// The bytes that each bad game takes in a report.
-const bad_game_size = 40
 
 // The memory that a file and its bad games may take. What's really free can't be known, as other
 // programs may take it at any time.
@@ -45,35 +43,31 @@ fn describe_fault(fault: Fault) -> Text {
 }
 
 // Prints the verdict, and returns whether the log is possible.
-fn report(rules: Rules, name: Str, log: [u8]) -> Bool {
+fn check_log(rules: Rules, name: Str, log: [u8]) -> Bool {
   verdict = rules.check(log)
   Console.print("{name} is {describe(verdict)}")
   verdict is :possible(_)
 }
 
-// Prints each bad game and then the counts, or where it stopped. Returns whether every game is
-// good. `limit` is the auditor's.
-fn report_games(auditor: Auditor, limit: Size?, name: Str, log: [u8]) -> Bool {
-  // If there may be more bad games than fit, the audit stops at the first that doesn't.
-  max_listed = (room() - log.size) / bad_game_size
-  found = if min(log.size, limit else log.size) <= max_listed {
-    auditor.audit(log)
-  } else {
-    auditor.with_limit(max_listed + 1).audit(log)
-  }
-
-  if found.bad_games.size > max_listed {
+// Prints the report, and returns whether every game is good.
+fn audit_log(lister: Lister, name: Str, log: [u8]) -> Bool {
+  report = lister.audit(log, room()) else {
     Log.line("error: {name}: its bad games are too many for memory, so give a lower --limit")
     return false
   }
 
-  for game in found.bad_games {
+  print_report(name, report)
+  report.bad_games.is_empty()
+}
+
+// Prints each bad game and then the counts, or where the audit stopped.
+fn print_report(name: Str, report: Report) {
+  for game in report.bad_games {
     Console.print("{name} game {game.number} is {describe_fault(game.fault)}")
   }
 
-  extent = if found.is_limit_reached { "stopped at game" } else { "games:" }
-  Console.print("{name} {extent} {found.game_count}, bad: {found.bad_games.size}")
-  found.bad_games.is_empty()
+  extent = if report.is_limit_reached { "stopped at game" } else { "games:" }
+  Console.print("{name} {extent} {report.game_count}, bad: {report.bad_games.size}")
 }
 
 // Passes each file's name and contents to `judge`, which returns whether it's good. Returns the
@@ -95,9 +89,8 @@ fn judge_files<E>(files: [Setting], judge: fn(Str, [u8]) -> Bool fails E) -> u8 
 fn audit_files(limit: Size?, files: [Setting]) -> u8 {
   if files.is_empty() { return io.report(2, "error: --games needs a file to audit") }
 
-  var auditor = football.auditor()
-  if limit is some(count) { auditor = auditor.with_limit(count) }
-  judge_files(files, (name, log) => report_games(auditor, limit, name, log))
+  lister = Lister.new(limit)
+  judge_files(files, (name, log) => audit_log(lister, name, log))
 }
 
 fn begins_with(arguments: [Setting], option: Str) -> Bool {
@@ -121,8 +114,8 @@ fn main() -> u8 {
 
   rules = football.rules()
   if arguments.is_empty() {
-    for sample in samples { _ = report(rules, sample, sample) }
+    for sample in samples { _ = check_log(rules, sample, sample) }
   }
 
-  judge_files(arguments, (name, log) => report(rules, name, log))
+  judge_files(arguments, (name, log) => check_log(rules, name, log))
 }

@@ -1,0 +1,11 @@
+test "a log is refused just if it and its listed games are too large for the room" {
+  log = "G\n(|)\nG\nG\n"
+  limit: Size? = each(none, 1, 3, 4, 1000)
+  listed = min(limit else 3, 3)
+  needed = log.size + 40 * listed
+
+  lister = Lister.new(limit)
+  expect lister.audit(log, needed - 1) is none
+  expect lister.audit(log, needed)?.bad_games.size == listed
+  expect lister.audit(log, needed) == lister.audit(log, 1_000_000)
+}
