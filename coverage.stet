@@ -2,30 +2,9 @@
 
 part of scoring_log
 
-// The earliest position that the pieces don't cover as they should. If they do cover the log just
-// once, it's the position of the earliest piece that doesn't have the join's settings.
-pub type BadCover = missing(Size) | covered_twice(Size) | beyond_end(Size) | other_settings(Size)
-
-pub fn BadCover.position(self) -> Size {
-  match self {
-    :missing(position)
-      | :covered_twice(position)
-      | :beyond_end(position)
-      | :other_settings(position) => position
-  }
-}
-
-BadCover is Shown {
-  fn text(self) -> Text {
-    match self {
-      :missing(position) => "no piece covers position {position}"
-      :covered_twice(position) => "more than one piece covers position {position}"
-      :beyond_end(position) => "a piece covers position {position}, which is beyond the log's end"
-      :other_settings(position) =>
-        "the piece at position {position} was audited with other settings"
-    }
-  }
-}
+// The earliest position that isn't covered as it should be, and what's wrong with it.
+type Flaw { kind: FlawKind, position: Size }
+type FlawKind = gap | overlap | overrun
 
 // Where piece number `index` lies in the log.
 type Span { index: Size, position: Size, size: Size }
@@ -47,7 +26,7 @@ spec fn end_before(spans: [Span], k: Int) -> Int {
 }
 
 // Returns the spans that aren't empty, in the log's order, if they cover it exactly once.
-fn in_log_order(spans: [Span], log_size: Size) -> List<Span> fails BadCover {
+fn in_log_order(spans: [Span], log_size: Size) -> List<Span> fails Flaw {
   claim if succeeds {
     every at: Size { depth(spans, at) == Int(at < log_size) }
   }
@@ -56,12 +35,16 @@ fn in_log_order(spans: [Span], log_size: Size) -> List<Span> fails BadCover {
     are_end_to_end(result, log_size) and every span in result { span.size > 0 and spans.has(span) }
   }
 
-  claim if fails :missing(at) { at < log_size and depth(spans, at) == 0 }
-  claim if fails :covered_twice(at) { at < log_size and depth(spans, at) > 1 }
-  claim if fails :beyond_end(at) { at >= log_size and depth(spans, at) > 0 }
-  claim never fails :other_settings(_)
-  claim if fails refusal {
-    every at in 0..refusal.position() { depth(spans, at) == Int(at < log_size) }
+  claim if fails Flaw { kind, position } {
+    match kind {
+      :gap => position < log_size and depth(spans, position) == 0
+      :overlap => position < log_size and depth(spans, position) > 1
+      :overrun => position >= log_size and depth(spans, position) > 0
+    }
+  }
+
+  claim if fails flaw {
+    every at in 0..flaw.position { depth(spans, at) == Int(at < log_size) }
   }
 
   claim never panics
@@ -85,14 +68,17 @@ fn in_log_order(spans: [Span], log_size: Size) -> List<Span> fails BadCover {
     invariant are_end_to_end(ordered[..k], covered)
     invariant every at: Size { depth(ordered[..k], at) == Int(at < covered) }
 
-    if span.position < min(covered, log_size) { fail :covered_twice(span.position) }
+    if span.position < min(covered, log_size) {
+      fail Flaw { kind: :overlap, position: span.position }
+    }
+
     if covered > log_size { break }
-    if covered == log_size { fail :beyond_end(span.position) }
+    if covered == log_size { fail Flaw { kind: :overrun, position: span.position } }
     if span.position > covered { break }
     covered += span.size
   }
 
-  if covered < log_size { fail :missing(covered) }
-  if covered > log_size { fail :beyond_end(log_size) }
+  if covered < log_size { fail Flaw { kind: :gap, position: covered } }
+  if covered > log_size { fail Flaw { kind: :overrun, position: log_size } }
   ordered
 }

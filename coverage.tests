@@ -19,7 +19,7 @@ fn plain_refusal(spans: [Span], log_size: Size) -> BadCover? {
 }
 
 fn refusal(spans: [Span], log_size: Size) -> BadCover? {
-  _ = in_log_order(spans, log_size) catch e { return e }
+  _ = in_log_order(spans, log_size) catch flaw { return BadCover.of(flaw) }
   none
 }
 
@@ -44,17 +44,4 @@ test "an overlap comes before the end that the first span runs past" {
 
 test "a gap isn't made up for by an overlap of the same size" {
   expect refusal(spans_of([(0, 2), (4, 2), (4, 2)]), 6) == :missing(2)
-}
-
-test "a refusal says where the pieces go wrong" {
-  expect "{BadCover.missing(12)}" == "no piece covers position 12"
-  expect "{BadCover.covered_twice(5)}" == "more than one piece covers position 5"
-  expect "{BadCover.beyond_end(16)}" == "a piece covers position 16, which is beyond the log's end"
-  expect "{BadCover.other_settings(9)}" == "the piece at position 9 was audited with other settings"
-  expect each(
-    BadCover.missing(7),
-    BadCover.covered_twice(7),
-    BadCover.beyond_end(7),
-    BadCover.other_settings(7),
-  ).position() == 7
 }

@@ -25,6 +25,40 @@ pub fn Auditor.audit_piece(self, position: Size, piece: [u8]) -> PieceAudit {
   PieceAudit { position, size: piece.size, settings: @settings(), stretch }
 }
 
+// Why a join is refused. It has the earliest position that the pieces don't cover as they should
+// (coverage.stet). If they do cover the log just once, it has the position of the earliest piece
+// that doesn't have the join's settings (settings.stet).
+pub type BadCover = missing(Size) | covered_twice(Size) | beyond_end(Size) | other_settings(Size)
+
+pub fn BadCover.position(self) -> Size {
+  match self {
+    :missing(position)
+      | :covered_twice(position)
+      | :beyond_end(position)
+      | :other_settings(position) => position
+  }
+}
+
+BadCover is Shown {
+  fn text(self) -> Text {
+    match self {
+      :missing(position) => "no piece covers position {position}"
+      :covered_twice(position) => "more than one piece covers position {position}"
+      :beyond_end(position) => "a piece covers position {position}, which is beyond the log's end"
+      :other_settings(position) =>
+        "the piece at position {position} was audited with other settings"
+    }
+  }
+}
+
+fn BadCover.of(flaw: Flaw) -> BadCover {
+  match flaw.kind {
+    :gap => :missing(flaw.position)
+    :overlap => :covered_twice(flaw.position)
+    :overrun => :beyond_end(flaw.position)
+  }
+}
+
 // The number of pieces that hold the position `at`.
 spec fn holders(pieces: [PieceAudit], at: Int) -> Int {
   pieces.count(piece => piece.position <= at < piece.position + piece.size)
@@ -37,11 +71,6 @@ spec fn Auditor.are_pieces_of(self, log: [u8], pieces: [PieceAudit]) -> Bool {
       @has_read(log[piece.position..piece.position + piece.size], piece.stretch)
     }
   }
-}
-
-// The piece has events, and wasn't audited with this auditor's settings.
-spec fn Auditor.is_foreign(self, piece: PieceAudit) -> Bool {
-  piece.size > 0 and piece.settings != @settings()
 }
 
 // Joins the audits of a log's pieces, which may be in any order. Fails unless they cover the log
@@ -63,13 +92,7 @@ pub fn Auditor.join(self, pieces: [PieceAudit], log_size: Size) -> Report fails 
     every piece in pieces { not @is_foreign(piece) }
   }
 
-  claim if fails :other_settings(at) {
-    (any piece in pieces { @is_foreign(piece) and piece.position == at })
-      and every piece in pieces {
-        if @is_foreign(piece) { at <= piece.position }
-      }
-  }
-
+  claim if fails :other_settings(at) { @is_first_foreign(pieces, at) }
   claim if succeeds {
     every log: [u8] {
       if log.size == log_size and @are_pieces_of(log, pieces) { @is_audit(log, result) }
@@ -83,15 +106,8 @@ pub fn Auditor.join(self, pieces: [PieceAudit], log_size: Size) -> Report fails 
     Span { index, position: pieces[index].position, size: pieces[index].size }
   })
 
-  ordered = in_log_order(spans, log_size)
-  settings = @settings()
-  foreign = pieces.filter_map(piece => if piece.size > 0 and piece.settings != settings {
-    piece.position
-  } else {
-    none
-  })
-
-  if foreign.min() is some(position) { fail :other_settings(position) }
+  ordered = in_log_order(spans, log_size) catch flaw { fail BadCover.of(flaw) }
+  if @first_foreign(pieces) is some(position) { fail :other_settings(position) }
 
   var tally = @new_tally()
   for k, span in ordered {

@@ -97,3 +97,16 @@ test "a piece at the largest position is refused like any other" {
   expect auditor.join([far], 0) fails BadCover.beyond_end(largest)
   expect auditor.join([far], largest) fails BadCover.missing(0)
 }
+
+test "a refusal says where the pieces go wrong" {
+  expect "{BadCover.missing(12)}" == "no piece covers position 12"
+  expect "{BadCover.covered_twice(5)}" == "more than one piece covers position 5"
+  expect "{BadCover.beyond_end(16)}" == "a piece covers position 16, which is beyond the log's end"
+  expect "{BadCover.other_settings(9)}" == "the piece at position 9 was audited with other settings"
+  expect each(
+    BadCover.missing(7),
+    BadCover.covered_twice(7),
+    BadCover.beyond_end(7),
+    BadCover.other_settings(7),
+  ).position() == 7
+}

@@ -26,6 +26,33 @@ fn Auditor.settings(self) -> Settings {
   }
 }
 
+// Returns the position of the log's earliest piece that has events and other settings.
+fn Auditor.first_foreign(self, pieces: [PieceAudit]) -> Size? {
+  claim if result is some(at) { @is_first_foreign(pieces, at) }
+  claim if result is none {
+    every piece in pieces { not @is_foreign(piece) }
+  }
+
+  settings = @settings()
+  positions = pieces.filter_map(piece => {
+    if piece.size > 0 and piece.settings != settings { piece.position } else { none }
+  })
+
+  positions.min()
+}
+
+// The piece has events, and wasn't audited with this auditor's settings.
+spec fn Auditor.is_foreign(self, piece: PieceAudit) -> Bool {
+  piece.size > 0 and piece.settings != @settings()
+}
+
+// Such a piece begins at `at`, and none begins before it.
+spec fn Auditor.is_first_foreign(self, pieces: [PieceAudit], at: Int) -> Bool {
+  (any piece in pieces { @is_foreign(piece) and piece.position == at }) and every piece in pieces {
+    if @is_foreign(piece) { at <= piece.position }
+  }
+}
+
 // It's taken from the tables, so it doesn't matter how the moves were declared.
 fn digest_of(tables: [StateMap; 256]) -> Digest { sha256.sha256(bytes_of(tables)) }
 
