@@ -199,7 +199,7 @@ These hold for every audit. Its plain reader is in plain_auditor.stet, and the c
 - The real vector instructions and threads, which ordinary tests don't run. test/large.sh compares an optimized build with a separate plain reader, on checks of up to 300 MB and audits of up to 400 MB, with and without a limit. Its sports include those that begin at byte 0, end at byte 255, just fit the slots or just miss them.
 - Which sports get two events to a shuffle. The answers are proved either way.
 - That an audit passes over a run of good games without reading each one. The answers are proved either way.
-- That a piece's audit stops early under a limit, which demo/audit_bench.tests shows by counting its steps. The answers are proved either way.
+- That a piece's audit stops early under a limit, which batches.tests shows by counting its steps. The answers are proved either way.
 - Which reason `Rules.new` or `Auditor.new` gives for a refusal, and which chunk a failure of `locate` names.
 - The demo, with its sample sport and invented games. test/memory.sh tries its rule on memory.
 

@@ -1,9 +1,8 @@
 import random
 import ./model {
-  League, any_league, bounds_of, five_games, goals, impossible, three_bad_games, unfinished,
+  League, any_league, bounds_of, five_games, goals, impossible, limited_to, three_bad_games,
+  unfinished,
 }
-
-fn limited_to(limit: Size) -> Auditor { goals(:opens('(')).auditor().with_limit(limit) }
 
 fn stopped_at(game_count: Size, bad_games: [BadGame]) -> Report {
   Report { game_count, bad_games, is_limit_reached: true }
@@ -149,26 +148,4 @@ test "a piece of nothing but bad games keeps no more than are wanted" {
   auditor = goals(each(Boundary.opens('('), Boundary.closes(')'))).auditor().with_limit(3)
   piece = auditor.audit_piece(99, "(x)".repeat(each(10, audit_part_size)))
   expect piece.stretch.bad_count() == 3
-}
-
-test "a piece isn't read past the batch that brings enough bad games" {
-  piece = "(x)(G)(x)" + "(G)".repeat(100)
-  stretch = limited_to(2).read_in_batches(piece, :piece, Pace { sample_size: 4, max_size: 4 })
-  tally = stretch.rest else panic("the piece has a cut")
-  expect tally.reported_size + tally.open_size == 10
-}
-
-test "a log's first game counts toward its limit, though no cut comes before it" {
-  stretch = limited_to(1).read_in_batches("x" + "(G)".repeat(100), :log, Pace { max_size: 4 })
-  tally = stretch.rest else panic("a log begins with a game")
-  expect tally.reported_size + tally.open_size == 4
-}
-
-test "the next batch is as long as the bad games so far call for, and a quarter more in all" {
-  pace = Pace { sample_size: 16_000 }
-  expect limited_to(100).batch_size(pace, 0, 0) == 16_000
-  expect limited_to(100).batch_size(pace, 16_000, 9) == 184_000
-  expect limited_to(1000).batch_size(pace, 16_000, 999) == 4000
-  expect limited_to(100).batch_size(pace, 16_000, 0) == pace.max_size
-  expect limited_to(1 << 56).batch_size(pace, 1 << 56, 1) == pace.max_size
 }

@@ -162,6 +162,8 @@ pub fn goals(boundary: Boundary, finishing: [State] = [0], after_game: State = 0
   League { sport: goal_sport(after_game), boundary, finishing }
 }
 
+pub fn limited_to(limit: Size) -> Auditor { goals(:opens('(')).auditor().with_limit(limit) }
+
 pub const five_games = "(GG)(G)G(G(x)G)()"
 
 // The bad ones among `five_games`, if '(' opens them.

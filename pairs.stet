@@ -154,6 +154,9 @@ fn numbered_lanes() -> [u8; step_size] {
   lanes
 }
 
+// How far ahead of the events that are being run to ask for memory.
+const prefetch_distance = 4096
+
 // Each pass works out one step's places, and looks up those of the step before. Reading places that
 // have only just been stored is much slower.
 inline fn PairTables.run(self, slots: Slots, events: [u8], edit strays: Row) -> StateMap {

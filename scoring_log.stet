@@ -23,9 +23,8 @@ part coverage
 part good_runs
 part laws
 part limits
-part pair_reader
+part pair_proofs
 part pairs
-part piece_reader
 part pieces
 part plain_auditor
 part plain_reader
@@ -33,6 +32,7 @@ part rules
 part settings
 part slots
 part state_maps
+part stretch_proofs
 part stretches
 part summaries
 part whole_games

@@ -1,4 +1,5 @@
-// The vector code, which runs events from all sixteen states at once.
+// Maps from state to state, and the vector loop that takes one event with each shuffle. It runs
+// short chunks, and sports whose events don't fit the slots. All others are run by pairs.stet.
 
 part of scoring_log
 
@@ -6,9 +7,6 @@ part of scoring_log
 type StateMap = [State; max_states]
 
 const unchanged: StateMap = [0, 1, 2, 3, 4, 5, 6, 7, 8, 9, 10, 11, 12, 13, 14, 15]
-
-// How far ahead of the events that are being run to ask for memory.
-const prefetch_distance = 4096
 
 // Each lookup has to wait for the one before it, so a chunk is run as several stripes, side by
 // side. On x86-64, six were faster than two, four or eight.

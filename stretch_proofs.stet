@@ -1,5 +1,5 @@
-// What the parts of a piece's audit say about its events, and why they can be joined. None of this
-// is compiled.
+// What a `Stretch`, a `Lead` and a `Tally` say about their events, and why stretches.stet can merge
+// them. None of this is compiled.
 
 part of scoring_log
 
