@@ -11,8 +11,13 @@ fn Auditor.read_in_batches(self, events: [u8], source: Source, pace: Pace) -> St
   claim @has_read_as(source, events, result)
   claim never panics
 
-  var whole = Stretch { lead: Lead.empty(), rest: if source is :log { @new_tally() } else { none } }
-  var at: Size = 0
+  // A log's batches are all added to a new tally, and a piece's to its first batch.
+  var at: Size = if source is :log { 0 } else { min(@batch_size(pace, 0, 0), events.size) }
+  var whole = match source {
+    :log => Stretch { lead: empty_lead, rest: @new_tally() }
+    :piece => @read_in_parts(events[..at], audit_part_size)
+  }
+
   while at < events.size and not @is_enough(whole.bad_count()) {
     // `whole` covers the batches before `at`, unless it stopped in the last one.
     invariant at <= events.size and @has_read_as(source, events[..at], whole) and whole.fits()
@@ -20,11 +25,14 @@ fn Auditor.read_in_batches(self, events: [u8], source: Source, pace: Pace) -> St
 
     batch = events[at..].first_items(@batch_size(pace, at, whole.bad_count()))
     stretch = @read_in_parts(batch, audit_part_size)
-    prove if source is :piece {
-      @are_stretches(events[..at + stretch.size()], whole, stretch)
+    spec both = events[..at + stretch.size()]
+    prove if source is :piece { @are_stretches(both, whole, stretch) }
+    prove if source is :log {
+      whole.rest is some(tally) and @are_tally_and_stretch(both, tally, stretch)
     }
 
     @merge(edit whole, stretch)
+    prove whole.size() == both.size and @has_read_as(source, both, whole)
     at += batch.size
   }
 

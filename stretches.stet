@@ -22,8 +22,9 @@ fn Stretch.bad_count(self) -> Size {
 type Lead { size: Size, verdicts: [Verdict; max_states] }
   claim every verdict in @verdicts { verdict.fits(@size) }
 
-fn Lead.empty() -> Lead {
-  Lead { size: 0, verdicts: arrays.map(unchanged, state => Verdict.possible(state)) }
+const empty_lead = Lead {
+  size: 0,
+  verdicts: arrays.map(unchanged, state => Verdict.possible(state)),
 }
 
 // An audit so far, of events that begin with a game. Its positions count from the first of them.
