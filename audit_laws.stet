@@ -97,11 +97,7 @@ pub proof fn each_entry_is_right(auditor: Auditor, log: [u8], index: Size) {
   events = log[game.position..game.position + game.size]
   if game.fault is :impossible(found) {
     ends_broken(auditor.rules, auditor.rules.start, events, game.position, found)
-  }
-
-  if auditor.rules.check(events) is :impossible(bad) {
-    ends_broken(auditor.rules, auditor.rules.start, events, 0, bad)
-    if game.fault is :impossible(found) {
+    if auditor.rules.check(events) is :impossible(bad) {
       breaks_once(auditor.rules, events, 0, bad, game.position, found)
     }
   }

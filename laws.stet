@@ -12,7 +12,6 @@ fn Rules.check_in_pieces(self, log: [u8], bounds: [Int]) -> Verdict fails WrongC
 
   pieces = List.filled_by(bounds.size - 1, k => log[bounds[k]..bounds[k + 1]])
   summaries = pieces.map(piece => @summarize(piece))
-  prove are_summaries(self, log, bounds, summaries)
   prove every count in 0..=summaries.size {
     summaries[..count].sum(summary => summary.size) <= log.size
   } by {
