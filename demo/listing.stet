@@ -18,6 +18,8 @@ pub fn Lister.new(limit: Size?) -> Lister {
 
 // Returns none if the log and the bad games that are to be listed would take over `room` bytes.
 pub fn Lister.audit(self, log: [u8], room: Size) -> Report? {
+  if log.size > room { return none }
+
   fitting = (room - log.size) / bad_game_size
   if @most_listed(log.size) <= fitting { return @auditor.audit(log) }
 

@@ -9,3 +9,8 @@ test "a log is refused just if it and its listed games are too large for the roo
   expect lister.audit(log, needed)?.bad_games.size == listed
   expect lister.audit(log, needed) == lister.audit(log, 1_000_000)
 }
+
+test "a log that's larger than the room is refused" {
+  log = "G".repeat(126) + "\n(|)"
+  expect Lister.new(none).audit(log, each(0, log.size - 1)) is none
+}
