@@ -11,7 +11,6 @@
 
 pub module
 
-import arrays
 import parallel
 import sha256
 

@@ -22,9 +22,12 @@ fn Stretch.bad_count(self) -> Size {
 type Lead { size: Size, verdicts: [Verdict; max_states] }
   claim every verdict in @verdicts { verdict.fits(@size) }
 
-const empty_lead = Lead {
-  size: 0,
-  verdicts: arrays.map(unchanged, state => Verdict.possible(state)),
+const empty_lead = Lead { size: 0, verdicts: verdicts_on_nothing() }
+
+fn verdicts_on_nothing() -> [Verdict; max_states] {
+  var verdicts = [Verdict.possible(0); max_states]
+  for entry in 0..max_states { verdicts[entry] = :possible(State(entry)) }
+  verdicts
 }
 
 // An audit so far, of events that begin with a game. Its positions count from the first of them.
